@@ -1,0 +1,74 @@
+// What the table keeps: a barcode, and the aisle and shelf where it belongs.
+import arrays
+
+const barcode_bytes = 48
+const label_bytes = 16
+pub const slot_bytes = barcode_bytes + 2 * label_bytes
+
+// Each field is a word that's padded with zeros, so a record needs no memory of its own, and any
+// record fits the slot that another has left.
+pub type Barcode = [u8; barcode_bytes]
+pub type Label = [u8; label_bytes]
+pub data Record { barcode: Barcode, aisle: Label, shelf: Label }
+
+pub table Invalid | message: LogLine {
+  barcode         | "a barcode must be 1 to 48 bytes of text, with no spaces or control characters"
+  aisle           | "an aisle must be 1 to 16 bytes of text, with no spaces or control characters"
+  shelf           | "a shelf must be 1 to 16 bytes of text, with no spaces or control characters"
+  line            | "expected a barcode, an aisle and a shelf"
+}
+
+fn padded<n>(word: [u8]) -> [u8; n]? {
+  text = try word.utf8()
+  if not (1 <= word.size <= n) { return none }
+  for c in text.chars {
+    if c.is_space() or c.is_unsafe_to_print() { return none }
+  }
+
+  var field = [u8(0); n]
+  field[..word.size].copy_from(word)
+  field
+}
+
+// The word in a field, without its padding.
+pub fn word(field: [u8]) -> [u8] { field[..field.find_or_end(0)] }
+
+pub fn text(field: [u8]) -> Text { word(field).utf8_lossy() }
+
+pub fn parse_barcode(barcode: [u8]) -> Barcode {
+  padded<barcode_bytes>(barcode) else fail Invalid.barcode
+}
+
+pub fn Record.new(barcode: [u8], aisle: [u8], shelf: [u8]) -> Record {
+  Record {
+    barcode: parse_barcode(barcode),
+    aisle: padded<label_bytes>(aisle) else fail Invalid.aisle,
+    shelf: padded<label_bytes>(shelf) else fail Invalid.shelf,
+  }
+}
+
+// Reads what `line` writes. Any run of spaces or tabs may separate the words.
+pub fn Record.parse(line: [u8]) -> Record {
+  [barcode, aisle, shelf] = line.words().list() else fail Invalid.line
+  Record.new(barcode, aisle, shelf)
+}
+
+pub fn Record.line(self) -> Text { "{text(@barcode)} {text(@aisle)} {text(@shelf)}" }
+
+pub fn Record.write_slot(self, edit slot: [u8]) {
+  require slot.size == slot_bytes
+
+  slot[..barcode_bytes].copy_from(@barcode)
+  slot[barcode_bytes..][..label_bytes].copy_from(@aisle)
+  slot[barcode_bytes + label_bytes..].copy_from(@shelf)
+}
+
+pub fn Record.from_slot(slot: [u8]) -> Record {
+  require slot.size == slot_bytes
+
+  Record {
+    barcode: arrays.filled_by(i => slot[i]),
+    aisle: arrays.filled_by(i => slot[barcode_bytes + i]),
+    shelf: arrays.filled_by(i => slot[barcode_bytes + label_bytes + i]),
+  }
+}
