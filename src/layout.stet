@@ -1,0 +1,53 @@
+// The shape of a table, and the two pages on which a barcode may live.
+//
+// Page 0 is the reserve. The bucket pages follow in two halves, and a barcode has one home in each,
+// so its homes are never the same page.
+import siphash
+import ./record { Barcode }
+
+pub const reserve = 0
+pub const max_slots = 51      // As many as fit on a page of 4,096 bytes.
+pub const max_half = 1 << 30  // The 32 bits that choose a home still spread evenly over this many.
+
+pub type Half = Int where 1 <= it <= max_half
+pub type Slots = Int where 1 <= it <= max_slots
+
+pub data Layout {
+  half: Half,            // The number of bucket pages in each half.
+  slots: Slots,          // The most records on a bucket page.
+  reserve_slots: Slots,  // The most records in the reserve.
+  max_moves: u8,         // The search limit.
+  seed: u64,             // Keys the hash, so that nobody can print barcodes that collide.
+}
+
+pub fn Layout.bucket_pages(self) -> Size { 2 * @half }
+
+pub fn Layout.capacity(self, number: Int) -> Slots {
+  if number == reserve { @reserve_slots } else { @slots }
+}
+
+fn hash(seed: u64, barcode: Barcode) -> u64 {
+  var key = [u8(0); 16]
+  key.store_le64(0, seed)
+  siphash.siphash(key, barcode)
+}
+
+// Scales 32 random bits to a position in a half.
+fn position(bits: u32, half: Half) -> Size {
+  claim result < half
+
+  (Int(bits) * half) >> 32
+}
+
+pub fn Layout.homes(self, barcode: Barcode) -> (Size, Size) {
+  claim reserve < result.0 <= @half < result.1 <= @bucket_pages()
+
+  bits = hash(@seed, barcode)
+  (1 + position(u32.wrap(bits), @half), 1 + @half + position(u32(bits >> 32), @half))
+}
+
+// Where a record moves to from bucket page `number`.
+pub fn Layout.other_home(self, barcode: Barcode, number: Int) -> Size {
+  (first, second) = @homes(barcode)
+  if number == first { second } else { first }
+}

@@ -1,0 +1,30 @@
+// Pages as the engine sees them. It reads them through a port, and never writes one: it returns a
+// plan, which is a list of steps that each change one page.
+import io
+import ./record { Barcode, Record }
+
+pub type Page = List<Record>
+
+pub type Damage = header | size | page(Int)
+
+pub port Pages {
+  read(number: Size) readonly -> Page fails io.Error | Damage
+}
+
+pub fn find(page: [Record], barcode: Barcode) -> Record? {
+  page.first_where(record => record.barcode == barcode)
+}
+
+pub fn has_barcode(page: [Record], barcode: Barcode) -> Bool {
+  page.any(record => record.barcode == barcode)
+}
+
+// One page write, which happens whole or not at all.
+pub data Step { number: Size, erase: Barcode? = none, add: Record? = none }
+
+pub fn Step.applied_to(self, take page: Page) -> Page {
+  var records = page
+  if @erase is some(barcode) { records.retain(record => record.barcode != barcode) }
+  if @add is some(record) { records.push(record) }
+  records
+}
