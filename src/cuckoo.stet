@@ -2,6 +2,7 @@
 //
 // A kill can stop a plan after any step, so a record may be on both of its pages. Plans keep such
 // copies equal, and only a plan's last step changes what a lookup finds.
+import ./chain { find_chain }
 import ./layout { Layout, reserve }
 import ./pages { Pages, Step, find, has_barcode }
 import ./record { Barcode, Record }
@@ -13,6 +14,7 @@ pub fn lookup(layout: Layout, barcode: Barcode) -> Record? {
   find(Pages.read(reserve), barcode)
 }
 
+// A new record goes to one of its pages, by a chain if both are full, and otherwise to the reserve.
 // Returns none if there's no room until the table grows.
 pub fn plan_put(layout: Layout, record: Record) -> List<Step>? {
   barcode = record.barcode
@@ -39,6 +41,7 @@ pub fn plan_put(layout: Layout, record: Record) -> List<Step>? {
     return [Step { number: emptier, add: record }]
   }
 
+  if find_chain(layout, record) is some(steps) { return steps }
   if waiting.size < layout.reserve_slots { return [Step { number: reserve, add: record }] }
   none
 }

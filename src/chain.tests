@@ -1,0 +1,80 @@
+import random
+import ./fixtures { Memory, item, small_layout }
+
+fn chain(table: Memory, record: Record) -> List<Step>? {
+  with Pages = table { find_chain(table.layout, record) }
+}
+
+// The next record after `previous` that may live on these two pages.
+fn item_between(layout: Layout, first: Size, second: Size, edit previous: Int) -> Record {
+  loop {
+    previous += 1
+    if layout.homes(item(previous).barcode) == (first, second) { return item(previous) }
+  }
+}
+
+// Pages 1, 3 and 2 are full, in that order along the only way to the empty page 4.
+fn corridor(max_moves: u8) -> (Memory, Record) {
+  layout = small_layout(2, 1, max_moves, 0)
+  var n = 0
+  on_1 = item_between(layout, 1, 3, edit n)
+  on_2 = item_between(layout, 2, 4, edit n)
+  on_3 = item_between(layout, 2, 3, edit n)
+  (Memory { layout, pages: [[], [on_1], [on_2], [on_3], []] }, item_between(layout, 1, 3, edit n))
+}
+
+test "the last move comes first, and each record is copied before it's erased" {
+  (table, record) = corridor(2)
+  (on_2, on_3) = (table.pages[2][0], table.pages[3][0])
+  expect chain(table, record) is some(steps)
+    and steps == [
+      Step { number: 4, add: on_2 },
+      Step { number: 2, erase: on_2.barcode, add: on_3 },
+      Step { number: 3, erase: on_3.barcode, add: record },
+    ]
+}
+
+test "a chain that's longer than the limit isn't chosen" {
+  (table, record) = corridor(each(0, 1))
+  expect chain(table, record) is none
+}
+
+test "a chain that was cut short is taken up where it stopped" {
+  (start, record) = corridor(2)
+  steps = chain(start, record) else panic("there's a chain")
+  done = each(1, 2)
+  var table = copy start
+  table.run(steps[..done])
+  expect chain(table, record) is some(rest) and rest == steps[done..]
+}
+
+// Tries every sequence of moves, with no memory of where it has been.
+fn fits(table: Memory, record: Record, number: Size, moves: Int) -> Bool {
+  page = table.pages[number]
+  if page.size < table.layout.slots or page.has(record) { return true }
+  moves > 0 and page.any(leaving => {
+    (first, second) = table.layout.homes(leaving.barcode)
+    fits(table, leaving, first + second - number, moves - 1)
+  })
+}
+
+fn fewest_moves(table: Memory, record: Record) -> Int? {
+  (first, second) = table.layout.homes(record.barcode)
+  for moves in 0..=Int(table.layout.max_moves) {
+    if fits(table, record, first, moves) or fits(table, record, second, moves) { return moves }
+  }
+
+  none
+}
+
+test "the chain is as short as an exhaustive search finds, with duplicates about" (seed: u64) {
+  var rng = random.new(seed)
+  layout = small_layout(rng.between(1, 12), rng.between(1, 3), u8(rng.below(6)), seed)
+  var table = Memory(layout)
+  for n in 0..layout.bucket_pages() * layout.slots * 3 / 2 {
+    steps = chain(table, item(n))
+    expect steps.map(found => found.count(step => step.erase is not none))
+      == fewest_moves(table, item(n))
+    if steps is some(found) { table.run(found[..found.size - Int(rng.below(4) == 0)]) }
+  }
+}
