@@ -1,0 +1,67 @@
+// The bytes of a table's header and of its pages. Each takes one block, which begins with the
+// CRC-32C of the rest. Numbers are little-endian, and what isn't used is zero.
+import crc
+import ./layout { Half, Layout, Slots }
+import ./pages { Page }
+import ./record { Record, slot_bytes }
+
+pub const block_bytes = 4096
+pub type Block = [u8; block_bytes]
+
+fn seal(edit block: Block) { block.store_le32(0, crc.crc32c(0, block[4..])) }
+
+fn is_sealed(block: [u8]) -> Bool {
+  block.size == block_bytes and block.load_le32(0) == crc.crc32c(0, block[4..])
+}
+
+const magic = "cuckoo file\u{1}"  // The last byte is the format's version.
+
+// After the checksum come the magic word, the seed, the half's size and the three small settings.
+pub fn encode_header(layout: Layout) -> Block {
+  var block = [u8(0); block_bytes]
+  block[4..16].copy_from(magic)
+  block.store_le64(16, layout.seed)
+  block.store_le32(24, u32(layout.half))
+  block[28] = u8(layout.slots)
+  block[29] = u8(layout.reserve_slots)
+  block[30] = layout.max_moves
+  seal(edit block)
+  block
+}
+
+pub fn decode_header(block: [u8]) -> Layout? {
+  if not is_sealed(block) or block[4..16] != magic.bytes { return none }
+  Layout {
+    seed: block.load_le64(16),
+    half: try Half.of(block.load_le32(24)),
+    slots: try Slots.of(block[28]),
+    reserve_slots: try Slots.of(block[29]),
+    max_moves: block[30],
+  }
+}
+
+fn slot_start(index: Size) -> Int { 16 + index * slot_bytes }
+
+// After the checksum come the count of records, the page's number and the slots. The number tells
+// which page a spare copy is of, and exposes a block that has landed in the wrong place.
+pub fn encode_page(number: Size, page: [Record]) -> Block {
+  var block = [u8(0); block_bytes]
+  block.store_le32(4, u32(page.size))
+  block.store_le64(8, u64(number))
+  for index, record in page {
+    record.write_slot(edit block[slot_start(index)..][..slot_bytes])
+  }
+
+  seal(edit block)
+  block
+}
+
+// Returns the page and its number, or none if the block isn't a whole page of such a table.
+pub fn decode_page(layout: Layout, block: [u8]) -> (Size, Page)? {
+  if not is_sealed(block) { return none }
+  count = Int(block.load_le32(4))
+  number = try Size.of(block.load_le64(8))
+  if number > layout.bucket_pages() or count > layout.capacity(number) { return none }
+  page = List.filled_by(count, index => Record.from_slot(block[slot_start(index)..][..slot_bytes]))
+  (number, page)
+}

@@ -1,0 +1,34 @@
+import ./fixtures { item, small_layout }
+import ./layout { max_slots }
+
+const roomy = small_layout(2, max_slots, 2, 0)
+
+test "a header reads back" (layout: Layout) {
+  expect decode_header(encode_header(layout)) == layout
+}
+
+test "a page reads back, from empty to full" {
+  page = List.filled_by(each(0, 1, max_slots), n => item(n))
+  expect decode_page(roomy, encode_page(4, page)) == (4, page)
+}
+
+test "a change to any byte is noticed" {
+  for at in 0..block_bytes {
+    var page = encode_page(1, [item(1)]), header = encode_header(roomy)
+    page[at] ^= 1
+    header[at] ^= 1
+    expect decode_page(roomy, page) is none and decode_header(header) is none
+  }
+}
+
+test "zeros, a short block and the other kind of block are refused" {
+  expect decode_page(roomy, [u8(0); block_bytes]) is none
+  expect decode_page(roomy, encode_page(1, [])[..100]) is none
+  expect decode_page(roomy, encode_header(roomy)) is none
+  expect decode_header(encode_page(1, [])) is none
+}
+
+test "a page that this table can't have is refused" {
+  expect decode_page(roomy, encode_page(5, [])) is none
+  expect decode_page(roomy, encode_page(0, [item(1), item(2), item(3)])) is none
+}
