@@ -1,0 +1,89 @@
+// A table in a file: a header block, a spare block, and then a block for each page.
+//
+// A page is written to the spare block and synced before it's written in place. So a page that's
+// torn always has a whole copy there, and since there's one spare, pages are written one at a time.
+import io
+import ./blocks { block_bytes, decode_header, decode_page, encode_header, encode_page }
+import ./layout { Layout }
+import ./pages { Damage, Page, Pages, Step }
+
+const header_offset = 0
+const spare_offset = block_bytes
+
+fn page_offset(number: Size) -> Int { (2 + number) * block_bytes }
+
+fn file_size(layout: Layout) -> Int { page_offset(layout.bucket_pages()) + block_bytes }
+
+pub type TableFile { pub readonly file: io.File, pub readonly layout: Layout }
+
+pub fn TableFile.open(take file: io.File) -> TableFile {
+  header = file.read_exact(header_offset, block_bytes) else fail Damage.header
+  layout = decode_header(header) else fail Damage.header
+  if file.size() != file_size(layout) { fail Damage.size }
+  TableFile { file, layout }
+}
+
+// Begins a table in an empty file. The caller has to write each of its pages.
+pub fn TableFile.begin(take file: io.File, layout: Layout) -> TableFile {
+  file.write_at(header_offset, encode_header(layout))
+  file.write_at(spare_offset, [u8(0); block_bytes])
+  TableFile { file, layout }
+}
+
+fn TableFile.page_at(self, offset: Int) -> (Size, Page)? {
+  block = @file.read_exact(offset, block_bytes) else fail Damage.size
+  decode_page(@layout, block)
+}
+
+// The copy of page `number` at this offset, if there's a whole one.
+fn TableFile.copy_at(self, offset: Int, number: Size) -> Page? {
+  (found, page) = try @page_at(offset)
+  if found == number { page } else { none }
+}
+
+pub fn TableFile.page(self, number: Size) -> Page {
+  if @copy_at(page_offset(number), number) is some(page) { return page }
+  @copy_at(spare_offset, number) else fail Damage.page(number)
+}
+
+pub TableFile is Pages {
+  fn read(self, number: Size) -> Page { @page(number) }
+}
+
+// Finishes the last page write of an earlier run. A writer has to call this first, since its own
+// first write gives up the spare copy.
+pub fn TableFile.recover(self) {
+  (number, spare) = @page_at(spare_offset) else return
+
+  // The write in place never began, so the spare may not be durable, and can't protect one now.
+  if @copy_at(page_offset(number), number) is some(page) and page != spare { return }
+
+  // A page that reads back whole is written again too. If its sync failed, it's only in the
+  // system's cache, and another sync alone wouldn't save it.
+  @write_synced(page_offset(number), encode_page(number, spare))
+}
+
+// Makes each step durable before the next begins.
+pub fn TableFile.run(self, steps: [Step]) {
+  for step in steps {
+    before = @page(step.number)
+    after = step.applied_to(before)
+
+    // `recover` takes a spare that equals its page as proof that the spare was synced.
+    if after == before { continue }
+
+    block = encode_page(step.number, after)
+    @write_synced(spare_offset, block)
+    @write_synced(page_offset(step.number), block)
+  }
+}
+
+fn TableFile.write_synced(self, offset: Int, block: [u8]) {
+  @file.write_at(offset, block)
+  @file.sync()
+}
+
+// Only for a file that nobody will read until it's complete and synced.
+pub fn TableFile.write_unprotected(self, number: Size, page: Page) {
+  @file.write_at(page_offset(number), encode_page(number, page))
+}
