@@ -1,0 +1,83 @@
+// A table in a folder, which several processes may share.
+//
+// Writers take turns by a lock on the folder. They lock the table's file only while they change its
+// pages, and readers share that lock, so that a record can't move past a lookup.
+import io
+import ./cuckoo
+import ./draft { Draft }
+import ./layout { Layout }
+import ./pages { Pages, Step }
+import ./record { Barcode, Record }
+import ./table_file { TableFile }
+
+fn table_path(folder: Path) -> Path { "{folder}/table" }
+fn draft_path(folder: Path) -> Path { "{folder}/table.draft" }
+
+fn remove_drafts(folder: Path) { io.remove(draft_path(folder), durable: false) }
+
+// Runs work that builds a draft. If it fails, perhaps on a full disk, the draft's space is freed.
+fn drafting<T, E>(folder: Path, work: fn() -> T fails E) -> T {
+  work() catch e {
+    remove_drafts(folder) catch _ {}  // The next writer tries again.
+    fail e
+  }
+}
+
+pub fn create(folder: Path, layout: Layout) {
+  io.make_folders(folder)
+  _turn = io.lock("{folder}/")
+  if io.exists(table_path(folder)) { fail io.error(table_path(folder), :exists) }
+  remove_drafts(folder)
+  _ = drafting(folder, () => Draft.empty(draft_path(folder), layout).publish(table_path(folder)))
+}
+
+// No page changes until the result is dropped.
+fn open_to_read(folder: Path) -> TableFile {
+  file = io.open(table_path(folder))
+  file.lock(shared: true)
+  TableFile.open(file)
+}
+
+pub fn get(folder: Path, barcode: Barcode) -> Record? {
+  table = open_to_read(folder)
+  with Pages = table { cuckoo.lookup(table.layout, barcode) }
+}
+
+// One turn at changing the table. Each method has made its change durable when it returns.
+type Writer { folder: Path, turn: io.Lock, table: TableFile }
+
+fn Writer.open(folder: Path) -> Writer {
+  turn = io.lock("{folder}/")
+  table = TableFile.open(io.open_to_write(table_path(folder), create: false))
+  remove_drafts(folder)
+
+  // The last writer may have been killed between publishing this file and syncing its name.
+  io.sync_parent(table_path(folder))
+  without_readers(table, () => table.recover())
+  Writer { folder, turn, table }
+}
+
+fn without_readers<E>(table: TableFile, write: fn() fails E) {
+  table.file.lock()
+  write()
+  table.file.unlock()
+}
+
+fn Writer.run(self, steps: [Step]) { without_readers(@table, () => @table.run(steps)) }
+
+// Returns the page writes that it made.
+pub fn put(folder: Path, record: Record) -> List<Step> {
+  writer = Writer.open(folder)
+  plan = with Pages = writer.table { cuckoo.plan_put(writer.table.layout, record) }
+  steps = plan else fail io.error(table_path(folder), :full)
+  writer.run(steps)
+  steps
+}
+
+// Returns whether the table had the barcode.
+pub fn delete(folder: Path, barcode: Barcode) -> Bool {
+  writer = Writer.open(folder)
+  steps = with Pages = writer.table { cuckoo.plan_delete(writer.table.layout, barcode) }
+  writer.run(steps)
+  not steps.is_empty()
+}
