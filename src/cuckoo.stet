@@ -4,7 +4,7 @@
 // copies equal, and only a plan's last step changes what a lookup finds.
 import ./chain { find_chain }
 import ./layout { Layout, reserve }
-import ./pages { Pages, Step, find, has_barcode }
+import ./pages { Damage, Page, Pages, Step, find, has_barcode }
 import ./record { Barcode, Record }
 
 pub fn lookup(layout: Layout, barcode: Barcode) -> Record? {
@@ -59,4 +59,20 @@ pub fn plan_delete(layout: Layout, barcode: Barcode) -> List<Step> {
   }
 
   steps
+}
+
+// Shares a bucket page's records between the two pages that it becomes in the `larger` table.
+pub fn split(larger: Layout, number: Size, page: [Record]) -> (Page, Page) {
+  var low = Page(), high = Page()
+  for record in page {
+    if larger.is_home(record.barcode, 2 * number - 1) {
+      low.push(record)
+    } else if larger.is_home(record.barcode, 2 * number) {
+      high.push(record)
+    } else {
+      fail Damage.page(number)
+    }
+  }
+
+  (low, high)
 }

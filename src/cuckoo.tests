@@ -79,3 +79,11 @@ test "a table agrees with a map, though a third of its plans are cut short" (see
     }
   }
 }
+
+test "a record that's on neither of its pages stops a split" {
+  larger = small_layout(50, 1, 2, 0)
+  (first, _) = larger.homes(item(1).barcode)
+  number = (first + 1) / 2
+  expect split(larger, number, [item(1)]) succeeds
+  expect split(larger, number % 25 + 1, [item(1)]) fails Damage.page(_)
+}

@@ -46,8 +46,16 @@ pub fn Layout.homes(self, barcode: Barcode) -> (Size, Size) {
   (1 + position(u32.wrap(bits), @half), 1 + @half + position(u32(bits >> 32), @half))
 }
 
+pub fn Layout.is_home(self, barcode: Barcode, number: Int) -> Bool {
+  (first, second) = @homes(barcode)
+  number == first or number == second
+}
+
 // Where a record moves to from bucket page `number`.
 pub fn Layout.other_home(self, barcode: Barcode, number: Int) -> Size {
   (first, second) = @homes(barcode)
   if number == first { second } else { first }
 }
+
+// In the doubled table, page n has become pages 2n - 1 and 2n.
+pub fn Layout.doubled(self) -> Layout? { Layout { ..self, half: try Half.of(2 * @half) } }

@@ -19,3 +19,12 @@ test "consecutive barcodes spread over every pair of pages" {
   expect pairs.size == 16
   expect pairs.all((_, count) => 60 <= count <= 140)
 }
+
+test "doubling splits each page in two" (layout: Layout, barcode: Barcode) {
+  if layout.doubled() is some(larger) {
+    (first, second) = larger.homes(barcode)
+    expect ((first + 1) / 2, (second + 1) / 2) == layout.homes(barcode)
+  }
+}
+
+expect with_half(max_half).doubled() is none

@@ -15,6 +15,7 @@ type Command =
   | put(barcode: Text, aisle: Text, shelf: Text, Put)  // save where a barcode belongs
   | get(barcode: Text)                                 // print where a barcode belongs
   | delete(barcode: Text)                              // forget a barcode
+  | grow                                               // double the table, to empty the reserve
 
 type PageCount = Int
   where 2 <= it <= 2 * max_half and it % 2 == 0, "must be an even number from 2 to 2147483648"
@@ -69,9 +70,10 @@ fn run(folder: Path, command: Command) -> u8 {
   match command {
     :create(options) => store.create(folder, options.layout())
     :put(barcode, aisle, shelf, options) => {
-      steps = store.put(folder, Record(as_typed(barcode), as_typed(aisle), as_typed(shelf)))
+      placement = store.put(folder, Record(as_typed(barcode), as_typed(aisle), as_typed(shelf)))
       if options.explain {
-        for step in steps { Console.print(describe(step)) }
+        if placement.grown_to is some(pages) { Console.print("grew to {pages} pages") }
+        for step in placement.steps { Console.print(describe(step)) }
       }
     }
     :get(barcode) => {
@@ -82,6 +84,7 @@ fn run(folder: Path, command: Command) -> u8 {
       was_there = store.delete(folder, parse_barcode(as_typed(barcode)))
       if not was_there { return report_missing(barcode) }
     }
+    :grow => store.grow(folder)
   }
 
   0

@@ -1,5 +1,5 @@
 // These tests run the real main on a simulated machine.
-import server/scenarios { CommandResult, read_file_bytes, run_command, write_file }
+import server/scenarios { CommandResult, main_host, read_file_bytes, run_command, write_file }
 
 with scenarios
 
@@ -76,5 +76,33 @@ test "damage isn't mistaken for a missing barcode" {
     expect run_command("db put a 2 2") == refusal(4, "page 1 is damaged")
     flip_byte(20)
     expect run_command("db get b") == refusal(4, "the header is damaged, or the file isn't a table")
+  })
+}
+
+test "a record waits in the reserve until the table grows" {
+  with_table("--pages 2 --slots 1 --reserve 1 --seed 1", () => {
+    _ = ok("put a 1 1") + ok("put b 1 1")
+    expect ok("put c 1 1 --explain") == "reserve: add c\n"
+    expect ok("put d 1 1 --explain").starts_with("grew to 4 pages\n")
+    expect ok("put c 1 1 --explain").starts_with("page ")
+    for name in ["a", "b", "c", "d"] { expect ok("get {name}") == "{name} 1 1\n" }
+  })
+}
+
+test "a table keeps its records as it grows, by need or on request" (seed: u8) {
+  with_table("--pages 2 --slots 2 --reserve 1 --seed {seed}", () => {
+    for n in 0..20 { _ = ok("put {n} A {n}") }
+    expect ok("grow") == ""
+    for n in 0..20 { expect ok("get {n}") == "{n} A {n}\n" }
+  })
+}
+
+test "growing on a full disk leaves the table as it was, and no draft" {
+  with_table("", () => {
+    _ = ok("put a 1 1")
+    main_host().edit_disk(disk => { disk.free_bytes = 20_000 })
+    expect run_command("db grow").exit_code == 3
+    expect read_file_bytes("db/table.draft") is none
+    expect ok("get a") == "a 1 1\n"
   })
 }

@@ -65,13 +65,32 @@ fn without_readers<E>(table: TableFile, write: fn() fails E) {
 
 fn Writer.run(self, steps: [Step]) { without_readers(@table, () => @table.run(steps)) }
 
-// Returns the page writes that it made.
-pub fn put(folder: Path, record: Record) -> List<Step> {
-  writer = Writer.open(folder)
-  plan = with Pages = writer.table { cuckoo.plan_put(writer.table.layout, record) }
-  steps = plan else fail io.error(table_path(folder), :full)
-  writer.run(steps)
-  steps
+// Lookups carry on in the old file meanwhile, since it doesn't change.
+fn Writer.grow(edit self) {
+  path = table_path(@folder)
+  @table = drafting(@folder, () => Draft.doubled(draft_path(@folder), @table, path).publish(path))
+}
+
+pub fn grow(folder: Path) {
+  var writer = Writer.open(folder)
+  writer.grow()
+}
+
+// What a put did: the number of pages that the table grew to, if it had to, and then the writes.
+pub data Placement { grown_to: Size?, steps: List<Step> }
+
+pub fn put(folder: Path, record: Record) -> Placement {
+  var writer = Writer.open(folder), grown_to: Size? = none
+  loop {
+    plan = with Pages = writer.table { cuckoo.plan_put(writer.table.layout, record) }
+    if plan is some(steps) {
+      writer.run(steps)
+      return Placement { grown_to, steps }
+    }
+
+    writer.grow()
+    grown_to = writer.table.layout.bucket_pages()
+  }
 }
 
 // Returns whether the table had the barcode.
