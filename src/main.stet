@@ -6,6 +6,7 @@ import ./layout { Layout, Slots, max_half, max_slots, reserve }
 import ./pages { Damage, Step }
 import ./record { Invalid, Record, parse_barcode }
 import ./store
+import ./survey { Survey }
 
 // Keeps the aisle and shelf of each barcode, in a cuckoo hash file in the folder DIR.
 data Options { folder: cli.File, command: Command }
@@ -16,6 +17,8 @@ type Command =
   | get(barcode: Text)                                 // print where a barcode belongs
   | delete(barcode: Text)                              // forget a barcode
   | grow                                               // double the table, to empty the reserve
+  | list                                               // print every record, in order of barcode
+  | check                                              // look for damage, and count the records
 
 type PageCount = Int
   where 2 <= it <= 2 * max_half and it % 2 == 0, "must be an even number from 2 to 2147483648"
@@ -66,6 +69,15 @@ fn describe(step: Step) -> Text {
 
 fn report_missing(barcode: Str) -> u8 { io.report(not_found, "cuckoo: {barcode}: not found") }
 
+fn print_counts(survey: Survey) {
+  layout = survey.layout
+  Console.print("records: {survey.records.size}")
+  Console.print("duplicates: {survey.duplicates}")
+  Console.print("pages: {layout.bucket_pages()} of {layout.slots.with_noun("slot", "slots")}")
+  Console.print("reserve: {survey.waiting} of {layout.reserve_slots}")
+  Console.print("max moves: {layout.max_moves}")
+}
+
 fn run(folder: Path, command: Command) -> u8 {
   match command {
     :create(options) => store.create(folder, options.layout())
@@ -85,6 +97,16 @@ fn run(folder: Path, command: Command) -> u8 {
       if not was_there { return report_missing(barcode) }
     }
     :grow => store.grow(folder)
+    :list => {
+      survey = store.read_all(folder)
+      for found in survey.records { Console.print(found.line()) }
+      return report_damage(survey.damage)
+    }
+    :check => {
+      survey = store.read_all(folder)
+      print_counts(survey)
+      return report_damage(survey.damage)
+    }
   }
 
   0
@@ -95,7 +117,14 @@ fn describe_damage(damage: Damage) -> Text {
     :header => "the header is damaged, or the file isn't a table"
     :size => "the table's file has the wrong size"
     :page(number) => "{page_name(number)} is damaged"
+    :copies(barcode) => "the copies of {record.text(barcode)} disagree"
   }
+}
+
+// Returns the exit code, which is 0 if there's no damage.
+fn report_damage(all: [Damage]) -> u8 {
+  for damage in all { io.print_error("cuckoo: {describe_damage(damage)}") }
+  if all.is_empty() { 0 } else { damaged }
 }
 
 fn main() -> u8 {
@@ -104,8 +133,7 @@ fn main() -> u8 {
     match e {
       Invalid(invalid) => io.report(bad_input, "cuckoo: {invalid.message}")
       io.Error(error) => io.report(io_failed, "cuckoo: {error}")
-      Damage(damage) =>
-        io.report(damaged, "cuckoo: {system.unquoted_line(describe_damage(damage))}")
+      Damage(damage) => report_damage([damage])
     }
   }
 }

@@ -106,3 +106,24 @@ test "growing on a full disk leaves the table as it was, and no draft" {
     expect ok("get a") == "a 1 1\n"
   })
 }
+
+test "list and check cover the pages and the reserve" {
+  with_table("--pages 2 --slots 1", () => {
+    expect ok("list") == ""
+    _ = ok("put c 3 C") + ok("put a 1 A") + ok("put b 2 B")
+    expect ok("list") == "a 1 A\nb 2 B\nc 3 C\n"
+    expect ok("check")
+      == "records: 3\nduplicates: 0\npages: 2 of 1 slot\nreserve: 1 of 16\nmax moves: 2\n"
+  })
+}
+
+test "list rescues what isn't damaged, and says what is" {
+  with_table("--pages 2", () => {
+    _ = ok("put a 1 1") + ok("put b 1 1")
+    flip_byte(3 * 4096 + 16)
+    expect run_command("db list")
+      == CommandResult { ..refusal(4, "page 1 is damaged"), stdout: "b 1 1\n" }
+    expect run_command("db check").exit_code == 4
+    expect run_command("db grow") == refusal(4, "page 1 is damaged")
+  })
+}

@@ -5,7 +5,7 @@ import ./record { Barcode, Record }
 
 pub type Page = List<Record>
 
-pub type Damage = header | size | page(Int)
+pub type Damage = header | size | page(Int) | copies(Barcode)
 
 pub port Pages {
   read(number: Size) readonly -> Page fails io.Error | Damage

@@ -8,6 +8,7 @@ import ./draft { Draft }
 import ./layout { Layout }
 import ./pages { Pages, Step }
 import ./record { Barcode, Record }
+import ./survey { Survey }
 import ./table_file { TableFile }
 
 fn table_path(folder: Path) -> Path { "{folder}/table" }
@@ -41,6 +42,11 @@ fn open_to_read(folder: Path) -> TableFile {
 pub fn get(folder: Path, barcode: Barcode) -> Record? {
   table = open_to_read(folder)
   with Pages = table { cuckoo.lookup(table.layout, barcode) }
+}
+
+pub fn read_all(folder: Path) -> Survey {
+  table = open_to_read(folder)
+  with Pages = table { survey.survey(table.layout) }
 }
 
 // One turn at changing the table. Each method has made its change durable when it returns.
