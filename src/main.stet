@@ -12,13 +12,14 @@ import ./survey { Survey }
 data Options { folder: cli.File, command: Command }
 
 type Command =
-  | create(Create)                                     // make an empty table
+  | create(Create)  // make an empty table
   | put(barcode: Text, aisle: Text, shelf: Text, Put)  // save where a barcode belongs
-  | get(barcode: Text)                                 // print where a barcode belongs
-  | delete(barcode: Text)                              // forget a barcode
-  | grow                                               // double the table, to empty the reserve
-  | list                                               // print every record, in order of barcode
-  | check                                              // look for damage, and count the records
+  | get(barcode: Text)  // print where a barcode belongs
+  | scan  // answer each barcode on standard input as it comes
+  | delete(barcode: Text)  // forget a barcode
+  | grow  // double the table, to empty the reserve
+  | list  // print every record, in order of barcode
+  | check  // look for damage, and count the records
 
 type PageCount = Int
   where 2 <= it <= 2 * max_half and it % 2 == 0, "must be an even number from 2 to 2147483648"
@@ -78,6 +79,29 @@ fn print_counts(survey: Survey) {
   Console.print("max moves: {layout.max_moves}")
 }
 
+// Prints one line for each barcode, so that a scanner stays in step with its answers. It holds no
+// lock while it waits for the next. Returns the highest exit code that a `get` would have had.
+fn scan(folder: Path) -> u8 {
+  var exit_code: u8 = 0
+  io.each_stdin_line(line => {
+    barcode = line.trim()
+    if barcode.is_empty() { return }
+    exit_code = max(exit_code, reporting(() => answer(folder, barcode)))
+  })
+
+  exit_code
+}
+
+fn answer(folder: Path, barcode: [u8]) -> u8 {
+  found = store.get(folder, parse_barcode(barcode)) catch e {
+    Console.print("!")
+    fail e
+  }
+
+  Console.print(found?.line() else "{barcode.utf8_lossy()} ?")
+  if found is none { not_found } else { 0 }
+}
+
 fn run(folder: Path, command: Command) -> u8 {
   match command {
     :create(options) => store.create(folder, options.layout())
@@ -96,6 +120,7 @@ fn run(folder: Path, command: Command) -> u8 {
       was_there = store.delete(folder, parse_barcode(as_typed(barcode)))
       if not was_there { return report_missing(barcode) }
     }
+    :scan => return scan(folder)
     :grow => store.grow(folder)
     :list => {
       survey = store.read_all(folder)
@@ -127,13 +152,18 @@ fn report_damage(all: [Damage]) -> u8 {
   if all.is_empty() { 0 } else { damaged }
 }
 
-fn main() -> u8 {
-  options = cli.read<Options>("cuckoo") catch e { return cli.report(e) }
-  run(options.folder.path(), options.command) catch e {
+// Returns the work's exit code, or reports its failure and returns the code for that.
+fn reporting(work: fn() -> u8 fails Invalid | io.Error | Damage) -> u8 {
+  work() catch e {
     match e {
       Invalid(invalid) => io.report(bad_input, "cuckoo: {invalid.message}")
       io.Error(error) => io.report(io_failed, "cuckoo: {error}")
       Damage(damage) => report_damage([damage])
     }
   }
+}
+
+fn main() -> u8 {
+  options = cli.read<Options>("cuckoo") catch e { return cli.report(e) }
+  reporting(() => run(options.folder.path(), options.command))
 }

@@ -1,5 +1,7 @@
 // These tests run the real main on a simulated machine.
-import server/scenarios { CommandResult, main_host, read_file_bytes, run_command, write_file }
+import server/scenarios {
+  CommandResult, becomes_true, main_host, read_file_bytes, run_command, start_command, write_file,
+}
 
 with scenarios
 
@@ -125,5 +127,34 @@ test "list rescues what isn't damaged, and says what is" {
       == CommandResult { ..refusal(4, "page 1 is damaged"), stdout: "b 1 1\n" }
     expect run_command("db check").exit_code == 4
     expect run_command("db grow") == refusal(4, "page 1 is damaged")
+  })
+}
+
+test "scan has a line for each barcode, and carries on after a misread or damage" {
+  with_table("--pages 2", () => {
+    _ = ok("put a 1 A") + ok("put b 2 B")
+    expect ok("scan", "b\r\n\n a \n") == "b 2 B\na 1 A\n"
+    expect run_command("db scan", input: "x\na")
+      == CommandResult { exit_code: 1, stdout: "x ?\na 1 A\n" }
+    misread = run_command("db scan", input: "x y\na\n")
+    expect (misread.exit_code, misread.stdout) == (2, "!\na 1 A\n")
+
+    _ = ok("put a 3 C")
+    flip_byte(4 * 4096 + 16)
+    expect run_command("db scan", input: "b\na\n")
+      == CommandResult { ..refusal(4, "page 2 is damaged"), stdout: "!\na 3 C\n" }
+  })
+}
+
+test "a scanner that's left running answers at once, and sees later changes" {
+  with_table("", () => {
+    scanner = start_command("db scan", has_piped_output: true)
+    scanner.type_text("a\n")
+    expect becomes_true(1s, () => scanner.stdout() == "a ?\n")
+    _ = ok("grow") + ok("put a 1 A")
+    scanner.type_text("a\n")
+    expect becomes_true(1s, () => scanner.stdout() == "a ?\na 1 A\n")
+    scanner.close_input()
+    expect scanner.wait_for_exit(1s) == 1
   })
 }
