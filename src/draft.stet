@@ -7,24 +7,40 @@ import ./pages { Pages }
 import ./record { Record }
 import ./table_file { TableFile }
 
-pub type Draft { path: Path, table: TableFile }
+pub fn table_path(folder: Path) -> Path { "{folder}/table" }
+fn draft_path(folder: Path) -> Path { "{folder}/table.draft" }
 
-// `like` is the table whose permissions the draft gets.
-fn begin(path: Path, layout: Layout, like: Path?) -> Draft {
-  Draft { path, table: TableFile.begin(io.create_new(path, replacing: like), layout) }
+pub type Draft { folder: Path, table: TableFile }
+
+pub fn discard(folder: Path) { io.remove(draft_path(folder), durable: false) }
+
+// An earlier draft loses its name, though whoever has it open can still read it.
+fn begin(folder: Path, layout: Layout) -> Draft {
+  discard(folder)
+  file = io.create_new(draft_path(folder), replacing: table_path(folder))
+  Draft { folder, table: TableFile.begin(file, layout) }
 }
 
-pub fn Draft.empty(path: Path, layout: Layout) -> Draft {
-  draft = begin(path, layout, none)
+pub fn Draft.empty(folder: Path, layout: Layout) -> Draft {
+  draft = begin(folder, layout)
   for number in 0..=layout.bucket_pages() { draft.table.write_unprotected(number, []) }
+  draft
+}
+
+pub fn Draft.copy_of(folder: Path, source: TableFile) -> Draft {
+  draft = begin(folder, source.layout)
+  for number in 0..=source.layout.bucket_pages() {
+    draft.table.write_unprotected(number, source.page(number))
+  }
+
   draft
 }
 
 // A table with the records of `source` on twice as many pages. It holds one page in memory at a
 // time. The records that were waiting in the reserve are placed afresh.
-pub fn Draft.doubled(path: Path, source: TableFile, like: Path) -> Draft {
+pub fn Draft.doubled(folder: Path, source: TableFile) -> Draft {
   larger = source.layout.doubled() else fail source.file.error(:too_large)
-  draft = begin(path, larger, like)
+  draft = begin(folder, larger)
   draft.table.write_unprotected(reserve, [])
   for number in 1..=source.layout.bucket_pages() {
     (low, high) = cuckoo.split(larger, number, source.page(number))
@@ -50,9 +66,13 @@ fn Draft.try_put(self, record: Record) -> Bool {
   true
 }
 
-// A crash leaves the old table at `path` or the whole of this one.
-pub fn Draft.publish(take self, path: Path) -> TableFile {
+pub fn Draft.put(edit self, record: Record) {
+  while not @try_put(record) { self = Draft.doubled(@folder, @table) }
+}
+
+// A crash leaves the old table or the whole of this one.
+pub fn Draft.publish(take self) -> TableFile {
   @table.file.sync()
-  io.rename(@path, path)
+  io.rename(draft_path(@folder), table_path(@folder))
   take @table
 }

@@ -17,6 +17,7 @@ type Command =
   | get(barcode: Text)  // print where a barcode belongs
   | scan  // answer each barcode on standard input as it comes
   | delete(barcode: Text)  // forget a barcode
+  | load  // put each line of standard input, all or nothing
   | grow  // double the table, to empty the reserve
   | list  // print every record, in order of barcode
   | check  // look for damage, and count the records
@@ -102,6 +103,22 @@ fn answer(folder: Path, barcode: [u8]) -> u8 {
   if found is none { not_found } else { 0 }
 }
 
+fn load(folder: Path) -> u8 {
+  var input = io.stdin(), line_number = 0
+  store.load(folder, () => {
+    while input.read_line() is some(line) {
+      line_number += 1
+      if not line.trim().is_empty() { return some(Record.parse(line)) }
+    }
+
+    none
+  }) catch Invalid(invalid) {
+    return io.report(bad_input, "cuckoo: line {line_number}: {invalid.message}")
+  }
+
+  0
+}
+
 fn run(folder: Path, command: Command) -> u8 {
   match command {
     :create(options) => store.create(folder, options.layout())
@@ -121,6 +138,7 @@ fn run(folder: Path, command: Command) -> u8 {
       if not was_there { return report_missing(barcode) }
     }
     :scan => return scan(folder)
+    :load => return load(folder)
     :grow => store.grow(folder)
     :list => {
       survey = store.read_all(folder)

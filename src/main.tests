@@ -158,3 +158,21 @@ test "a scanner that's left running answers at once, and sees later changes" {
     expect scanner.wait_for_exit(1s) == 1
   })
 }
+
+test "load adds to the table, grows it, and lets a later line win" {
+  with_table("--pages 2 --slots 1 --reserve 1", () => {
+    _ = ok("put z 1 1") + ok("put a 1 1")
+    lines = "a 2 2\nb 3 3\nc 4 4\nd 5 5\ne 6 6\nf 7 7\n"
+    expect ok("load", "f 0 0\n\n{lines}") == ""
+    expect ok("list") == "{lines}z 1 1\n"
+  })
+}
+
+test "one bad line stops a whole load" {
+  with_table("", () => {
+    expect run_command("db load", input: "a 1 1\n\nb 2\n")
+      == refusal(2, "line 3: expected a barcode, an aisle and a shelf")
+    expect ok("list") == ""
+    expect read_file_bytes("db/table.draft") is none
+  })
+}

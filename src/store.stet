@@ -4,22 +4,17 @@
 // pages, and readers share that lock, so that a record can't move past a lookup.
 import io
 import ./cuckoo
-import ./draft { Draft }
+import ./draft { Draft, table_path }
 import ./layout { Layout }
 import ./pages { Pages, Step }
 import ./record { Barcode, Record }
 import ./survey { Survey }
 import ./table_file { TableFile }
 
-fn table_path(folder: Path) -> Path { "{folder}/table" }
-fn draft_path(folder: Path) -> Path { "{folder}/table.draft" }
-
-fn remove_drafts(folder: Path) { io.remove(draft_path(folder), durable: false) }
-
 // Runs work that builds a draft. If it fails, perhaps on a full disk, the draft's space is freed.
 fn drafting<T, E>(folder: Path, work: fn() -> T fails E) -> T {
   work() catch e {
-    remove_drafts(folder) catch _ {}  // The next writer tries again.
+    draft.discard(folder) catch _ {}  // The next writer tries again.
     fail e
   }
 }
@@ -28,8 +23,7 @@ pub fn create(folder: Path, layout: Layout) {
   io.make_folders(folder)
   _turn = io.lock("{folder}/")
   if io.exists(table_path(folder)) { fail io.error(table_path(folder), :exists) }
-  remove_drafts(folder)
-  _ = drafting(folder, () => Draft.empty(draft_path(folder), layout).publish(table_path(folder)))
+  _ = drafting(folder, () => Draft.empty(folder, layout).publish())
 }
 
 // No page changes until the result is dropped.
@@ -55,7 +49,7 @@ type Writer { folder: Path, turn: io.Lock, table: TableFile }
 fn Writer.open(folder: Path) -> Writer {
   turn = io.lock("{folder}/")
   table = TableFile.open(io.open_to_write(table_path(folder), create: false))
-  remove_drafts(folder)
+  draft.discard(folder)
 
   // The last writer may have been killed between publishing this file and syncing its name.
   io.sync_parent(table_path(folder))
@@ -73,8 +67,7 @@ fn Writer.run(self, steps: [Step]) { without_readers(@table, () => @table.run(st
 
 // Lookups carry on in the old file meanwhile, since it doesn't change.
 fn Writer.grow(edit self) {
-  path = table_path(@folder)
-  @table = drafting(@folder, () => Draft.doubled(draft_path(@folder), @table, path).publish(path))
+  @table = drafting(@folder, () => Draft.doubled(@folder, @table).publish())
 }
 
 pub fn grow(folder: Path) {
@@ -97,6 +90,17 @@ pub fn put(folder: Path, record: Record) -> Placement {
     writer.grow()
     grown_to = writer.table.layout.bucket_pages()
   }
+}
+
+// Puts each record that `next` gives, all or nothing. It works on a copy of the table, so lookups
+// carry on meanwhile, and it doesn't sync for each record.
+pub fn load<E>(folder: Path, next: fn() -> Record? fails E) {
+  writer = Writer.open(folder)
+  drafting(folder, () => {
+    var staged = Draft.copy_of(folder, writer.table)
+    while next() is some(record) { staged.put(record) }
+    _ = staged.publish()
+  })
 }
 
 // Returns whether the table had the barcode.
