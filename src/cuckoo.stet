@@ -4,10 +4,22 @@
 // copies equal, and only a plan's last step changes what a lookup finds.
 import ./chain { find_chain }
 import ./layout { Layout, reserve }
+import ./model { is_safe_plan, is_sound, says, was_read_from }
 import ./pages { Damage, Page, Pages, Step, find, has_barcode }
 import ./record { Barcode, Record }
 
 pub fn lookup(layout: Layout, barcode: Barcode) -> Record? {
+  // It reads at most two bucket pages and the reserve.
+  claim Pages.read.calls.size <= 3
+  claim Pages.read.calls.count(call => call.args.number != reserve) <= 2
+  claim if fails { Pages.read failed _ }
+
+  claim every table: List<Page> {
+    if succeeds and was_read_from(table) and is_sound(layout, table) {
+      says(layout, table, barcode, result)
+    }
+  }
+
   (first, second) = layout.homes(barcode)
   if find(Pages.read(first), barcode) is some(record) { return record }
   if find(Pages.read(second), barcode) is some(record) { return record }

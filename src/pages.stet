@@ -22,7 +22,18 @@ pub fn has_barcode(page: [Record], barcode: Barcode) -> Bool {
 // One page write, which happens whole or not at all.
 pub data Step { number: Size, erase: Barcode? = none, add: Record? = none }
 
+pub spec fn Step.outcome(self, page: [Record]) -> [Record] {
+  claim every record: Record {
+    result.has(record) == (@add == record or (page.has(record) and @erase != record.barcode))
+  }
+
+  kept = page.filter(record => @erase != record.barcode)
+  if @add is some(record) { kept + [record] } else { kept }
+}
+
 pub fn Step.applied_to(self, take page: Page) -> Page {
+  claim result == @outcome(old page)
+
   var records = page
   if @erase is some(barcode) { records.retain(record => record.barcode != barcode) }
   if @add is some(record) { records.push(record) }

@@ -1,0 +1,94 @@
+// The terms in which the engine's claims are stated. A table here is the list of all its pages.
+import ./layout { Layout, reserve }
+import ./pages { Page, Pages, Step }
+import ./record { Barcode, Record }
+
+// Every page that has been read was this table's. The store's locks see to it that there is one.
+pub spec fn was_read_from(table: [Page]) -> Bool {
+  every Pages.read(number) returned page { page == page_of(table, number) }
+}
+
+pub spec fn page_of(table: [Page], number: Int) -> [Record] {
+  if 0 <= number < table.size { table[number] } else { [] }
+}
+
+pub spec fn stores(layout: Layout, table: [Page], record: Record) -> Bool {
+  is_in_bucket(layout, table, record) or page_of(table, reserve).has(record)
+}
+
+pub spec fn is_in_bucket(layout: Layout, table: [Page], record: Record) -> Bool {
+  (first, second) = layout.homes(record.barcode)
+  page_of(table, first).has(record) or page_of(table, second).has(record)
+}
+
+// What holds between any two page writes. It allows a duplicate, but never a stale one.
+pub spec fn is_sound(layout: Layout, table: [Page]) -> Bool {
+  table.size == layout.bucket_pages() + 1
+    and (every number in 0..table.size { fits_page(layout, number, page_of(table, number)) })
+    and copies_agree(layout, table)
+    and every record in page_of(table, reserve) { not is_in_bucket(layout, table, record) }
+}
+
+pub spec fn fits_page(layout: Layout, number: Int, page: [Record]) -> Bool {
+  0 <= number <= layout.bucket_pages()
+    and page.size <= layout.capacity(number)
+    and (number == reserve or every record in page { layout.is_home(record.barcode, number) })
+}
+
+pub spec fn copies_agree(layout: Layout, table: [Page]) -> Bool {
+  every a: Record {
+    every b: Record {
+      if a.barcode == b.barcode and stores(layout, table, a) and stores(layout, table, b) { a == b }
+    }
+  }
+}
+
+// The table's only record for this barcode is `entry`, or it has none if that's none.
+pub spec fn says(layout: Layout, table: [Page], barcode: Barcode, entry: Record?) -> Bool {
+  every record: Record {
+    (record.barcode == barcode and stores(layout, table, record)) == (entry == record)
+  }
+}
+
+pub spec fn after_step(table: [Page], step: Step) -> [Page] {
+  if step.number >= table.size { return table }
+  table.with_item_at(step.number, step.outcome(table[step.number]))
+}
+
+// The steps set the barcode's entry and touch no other. Wherever a kill stops them, the table is
+// sound, and until the last of them it has exactly the records that it began with.
+pub spec fn is_safe_plan(
+  layout: Layout,
+  table: [Page],
+  steps: [Step],
+  barcode: Barcode,
+  entry: Record?,
+) -> Bool {
+  if steps.size == 0 { return says(layout, table, barcode, entry) }
+  if steps.size == 1 { return commits(layout, table, steps[0], barcode, entry) }
+  is_invisible(layout, table, steps[0])
+    and is_safe_plan(layout, after_step(table, steps[0]), steps[1..], barcode, entry)
+}
+
+pub spec fn is_invisible(layout: Layout, table: [Page], step: Step) -> Bool {
+  next = after_step(table, step)
+  step.number < table.size and is_sound(layout, next) and every record: Record {
+    stores(layout, next, record) == stores(layout, table, record)
+  }
+}
+
+pub spec fn commits(
+  layout: Layout,
+  table: [Page],
+  step: Step,
+  barcode: Barcode,
+  entry: Record?,
+) -> Bool {
+  next = after_step(table, step)
+  step.number < table.size
+    and is_sound(layout, next)
+    and says(layout, next, barcode, entry)
+    and every record: Record {
+      record.barcode == barcode or stores(layout, next, record) == stores(layout, table, record)
+    }
+}
