@@ -4,8 +4,9 @@
 // copies equal, and only a plan's last step changes what a lookup finds.
 import ./chain { find_chain }
 import ./layout { Layout, reserve }
-import ./model { is_safe_plan, is_sound, says, was_read_from }
+import ./model { after_step, page_of, is_safe_plan, is_sound, says, was_read_from }
 import ./pages { Damage, Page, Pages, Step, find, has_barcode }
+import ./proofs/steps { last_step_commits, moving_is_invisible, page_has }
 import ./record { Barcode, Record }
 
 pub fn lookup(layout: Layout, barcode: Barcode) -> Record? {
@@ -26,51 +27,102 @@ pub fn lookup(layout: Layout, barcode: Barcode) -> Record? {
   find(Pages.read(reserve), barcode)
 }
 
+// What's on the three pages where a barcode may be.
+data Candidates { first: Page, second: Page, waiting: Page }
+
+fn Candidates.read(layout: Layout, barcode: Barcode) -> Candidates {
+  claim every table: List<Page> {
+    if succeeds and was_read_from(table) { result.are_of(layout, table, barcode) }
+  }
+
+  (first, second) = layout.homes(barcode)
+  Candidates { first: Pages.read(first), second: Pages.read(second), waiting: Pages.read(reserve) }
+}
+
+spec fn Candidates.are_of(self, layout: Layout, table: [Page], barcode: Barcode) -> Bool {
+  (first, second) = layout.homes(barcode)
+  @first == page_of(table, first)
+    and @second == page_of(table, second)
+    and @waiting == page_of(table, reserve)
+}
+
+// Puts `entry` in place of the barcode's record, or erases that if it's none. Returns none if the
+// table doesn't have the barcode.
+fn Candidates.plan_replace(self, layout: Layout, barcode: Barcode, entry: Record?) -> List<Step>? {
+  proved require if entry is some(record) { record.barcode == barcode }
+  claim every table: List<Page> {
+    if @are_of(layout, table, barcode) and is_sound(layout, table) {
+      (result is none) == says(layout, table, barcode, none)
+        and if result is some(steps) { is_safe_plan(layout, table, steps, barcode, entry) }
+    }
+  }
+
+  (first, second) = layout.homes(barcode)
+  number = if has_barcode(@first, barcode) {
+    first
+  } else if has_barcode(@second, barcode) {
+    second
+  } else if has_barcode(@waiting, barcode) {
+    reserve
+  } else {
+    return none
+  }
+
+  change = Step { number, erase: barcode, add: entry }
+  if number == first and has_barcode(@second, barcode) {
+    // The duplicate goes first. If it outlived the change, it would bring the old record back.
+    tidy = Step { number: second, erase: barcode }
+    prove every table: List<Page> {
+      if @are_of(layout, table, barcode) and is_sound(layout, table) {
+        is_safe_plan(layout, table, [tidy, change], barcode, entry)
+      }
+    } by {
+      moving_is_invisible(layout, table, tidy)
+      last_step_commits(layout, after_step(table, tidy), change, barcode)
+    }
+
+    return [tidy, change]
+  }
+
+  prove every table: List<Page> {
+    if @are_of(layout, table, barcode) and is_sound(layout, table) {
+      is_safe_plan(layout, table, [change], barcode, entry)
+    }
+  } by {
+    last_step_commits(layout, table, change, barcode)
+  }
+
+  [change]
+}
+
+// The plan is empty if the table doesn't have the barcode.
+pub fn plan_delete(layout: Layout, barcode: Barcode) -> List<Step> {
+  claim every table: List<Page> {
+    if succeeds and was_read_from(table) and is_sound(layout, table) {
+      is_safe_plan(layout, table, result, barcode, none)
+        and result.is_empty() == says(layout, table, barcode, none)
+    }
+  }
+
+  Candidates.read(layout, barcode).plan_replace(layout, barcode, none) else []
+}
+
 // A new record goes to one of its pages, by a chain if both are full, and otherwise to the reserve.
 // Returns none if there's no room until the table grows.
 pub fn plan_put(layout: Layout, record: Record) -> List<Step>? {
-  barcode = record.barcode
-  (first, second) = layout.homes(barcode)
-  first_page = Pages.read(first)
-  second_page = Pages.read(second)
-  waiting = Pages.read(reserve)
-
-  if has_barcode(first_page, barcode) {
-    // The duplicate goes first. If it outlived the update, it would hold the old shelf.
-    if has_barcode(second_page, barcode) {
-      return [Step { number: second, erase: barcode }, overwrite(first, record)]
-    }
-
-    return [overwrite(first, record)]
-  }
-
-  if has_barcode(second_page, barcode) { return [overwrite(second, record)] }
-  if has_barcode(waiting, barcode) { return [overwrite(reserve, record)] }
+  pages = Candidates.read(layout, record.barcode)
+  if pages.plan_replace(layout, record.barcode, record) is some(steps) { return steps }
 
   // Filling the pages evenly puts off the need for chains.
-  if min(first_page.size, second_page.size) < layout.slots {
-    emptier = if first_page.size <= second_page.size { first } else { second }
+  if min(pages.first.size, pages.second.size) < layout.slots {
+    (first, second) = layout.homes(record.barcode)
+    emptier = if pages.first.size <= pages.second.size { first } else { second }
     return [Step { number: emptier, add: record }]
   }
 
   if find_chain(layout, record) is some(steps) { return steps }
-  if waiting.size < layout.reserve_slots { return [Step { number: reserve, add: record }] }
+  if pages.waiting.size < layout.reserve_slots { return [Step { number: reserve, add: record }] }
   none
-}
-
-fn overwrite(number: Size, record: Record) -> Step {
-  Step { number, erase: record.barcode, add: record }
-}
-
-// Erases every copy. The plan is empty if the table doesn't have the barcode.
-pub fn plan_delete(layout: Layout, barcode: Barcode) -> List<Step> {
-  (first, second) = layout.homes(barcode)
-  var steps = List<Step>()
-  for number in [first, second, reserve] {
-    if has_barcode(Pages.read(number), barcode) { steps.push(Step { number, erase: barcode }) }
-  }
-
-  steps
 }
 
 // Shares a bucket page's records between the two pages that it becomes in the `larger` table.
