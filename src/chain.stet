@@ -1,7 +1,15 @@
 // Searches breadth first for the shortest chain of moves that makes room for a new record.
-import ./layout { Layout }
-import ./pages { Pages, Step, has_barcode }
-import ./record { Record }
+part proofs/routes
+
+import ./layout { Layout, reserve }
+import ./model {
+  after_step, fits_page, is_new, is_safe_plan, is_sound, page_of, says, was_read_from,
+}
+import ./pages { Page, Pages, Step, has_barcode }
+import ./proofs/steps {
+  absent_everywhere, erases_a_copy, last_step_commits, moving_is_invisible, page_has,
+}
+import ./record { Barcode, Record }
 
 // A record that would move to page `number`, and the steps that would follow once it's there.
 data Arrival { number: Size, record: Record, then: List<Step> }
@@ -10,24 +18,71 @@ data Arrival { number: Size, record: Record, then: List<Step> }
 // the record that the step before it copied, and the final one adds `record`. Returns none if no
 // chain is within the search limit.
 pub fn find_chain(layout: Layout, record: Record) -> List<Step>? {
+  claim every table: List<Page> {
+    if succeeds and was_read_from(table) and is_new(layout, table, record) {
+      if result is some(steps) { is_safe_plan(layout, table, steps, record.barcode, record) }
+    }
+  }
+
   (first, second) = layout.homes(record.barcode)
   var level: List<Arrival> = [
     Arrival { number: first, record, then: [] },
     Arrival { number: second, record, then: [] },
   ]
-  var explored = Set<Size>()
+  var explored = Set<Size>(), moves = 0
 
-  for moves in 0..Int(layout.max_moves) + 1 {
-    if moves > 0 { level = next_level(layout, level, edit explored) }
-    if first_opening(layout, level) is some(steps) { return steps }
+  loop {
+    invariant every table: List<Page> {
+      if was_read_from(table) and is_new(layout, table, record) {
+        are_routes(layout, table, level, explored, record)
+      }
+    }
+
+    if first_opening(layout, level) is some(steps) {
+      prove every table: List<Page> {
+        if was_read_from(table) and is_new(layout, table, record) {
+          is_safe_plan(layout, table, steps, record.barcode, record)
+        }
+      } by {
+        prove every arrival in level {
+          if arrival.is_open(layout, table) {
+            is_safe_plan(layout, table, arrival.steps(table), record.barcode, record)
+          }
+        } by {
+          opening_is_safe(layout, table, arrival, explored, record)
+        }
+      }
+
+      return steps
+    }
+
+    if moves == layout.max_moves { return none }
+    level = next_level(layout, level, edit explored)
+    moves += 1
   }
-
-  none
 }
 
 // The steps for the first of these arrivals that doesn't have to push another record out.
 fn first_opening(layout: Layout, level: [Arrival]) -> List<Step>? {
-  for arrival in level {
+  claim every table: List<Page> {
+    if succeeds and was_read_from(table) {
+      if result is some(steps) {
+        any arrival in level {
+          arrival.is_open(layout, table) and steps == arrival.steps(table)
+        }
+      } else {
+        every arrival in level { not arrival.is_open(layout, table) }
+      }
+    }
+  }
+
+  for at, arrival in level {
+    invariant every table: List<Page> {
+      if was_read_from(table) {
+        every i in 0..at { not level[i].is_open(layout, table) }
+      }
+    }
+
     page = Pages.read(arrival.number)
 
     // A kill left a copy here, so this move is half made, and only its erasure remains.
@@ -44,20 +99,57 @@ fn first_opening(layout: Layout, level: [Arrival]) -> List<Step>? {
 // Every way to push a record out of the full pages that this level has reached. A page is explored
 // only once, which also keeps a chain from crossing itself.
 fn next_level(layout: Layout, level: [Arrival], edit explored: Set<Size>) -> List<Arrival> {
+  claim every table: List<Page> {
+    every new: Record {
+      if succeeds
+          and was_read_from(table)
+          and can_explore(layout, table, level, old explored, new) {
+        are_routes(layout, table, result, explored, new)
+      }
+    }
+  }
+
   var next = List<Arrival>()
   for arrival in level {
+    invariant every number in old explored { explored.has(number) }
+    invariant every table: List<Page> {
+      every new: Record {
+        if was_read_from(table) and can_explore(layout, table, level, old explored, new) {
+          are_routes(layout, table, next, explored, new)
+        }
+      }
+    }
+
     if explored.has(arrival.number) { continue }
+    spec earlier = next
+    spec explored_earlier = explored
     _ = explored.add(arrival.number)
-    for leaving in Pages.read(arrival.number) { next.push(arrival.push_out(layout, leaving)) }
+    page = Pages.read(arrival.number)
+    pushed = arrival.push_out_each(layout, page)
+    prove every table: List<Page> {
+      every new: Record {
+        if was_read_from(table) and can_explore(layout, table, level, old explored, new) {
+          are_routes(layout, table, earlier + pushed, explored, new)
+        }
+      }
+    } by {
+      exploring_keeps_routes(
+        layout, table, arrival, earlier, pushed, explored_earlier, explored, new,
+      )
+    }
+
+    next.append(pushed)
   }
 
   next
 }
 
-fn Arrival.push_out(self, layout: Layout, leaving: Record) -> Arrival {
-  Arrival {
+fn Arrival.push_out_each(self, layout: Layout, page: [Record]) -> List<Arrival> {
+  claim @pushes_out(layout, page, result)
+
+  page.map(leaving => Arrival {
     number: layout.other_home(leaving.barcode, @number),
     record: leaving,
     then: [Step { number: @number, erase: leaving.barcode, add: @record }] + @then,
-  }
+  })
 }

@@ -4,9 +4,9 @@
 // copies equal, and only a plan's last step changes what a lookup finds.
 import ./chain { find_chain }
 import ./layout { Layout, reserve }
-import ./model { after_step, page_of, is_safe_plan, is_sound, says, was_read_from }
+import ./model { after_step, is_new, page_of, is_safe_plan, is_sound, says, was_read_from }
 import ./pages { Damage, Page, Pages, Step, find, has_barcode }
-import ./proofs/steps { last_step_commits, moving_is_invisible, page_has }
+import ./proofs/steps { absent_everywhere, last_step_commits, moving_is_invisible, page_has }
 import ./record { Barcode, Record }
 
 pub fn lookup(layout: Layout, barcode: Barcode) -> Record? {
@@ -95,6 +95,20 @@ fn Candidates.plan_replace(self, layout: Layout, barcode: Barcode, entry: Record
   [change]
 }
 
+fn plan_add(layout: Layout, number: Size, record: Record) -> List<Step> {
+  proved require number == reserve or layout.is_home(record.barcode, number)
+  claim every table: List<Page> {
+    if is_new(layout, table, record) and page_of(table, number).size < layout.capacity(number) {
+      is_safe_plan(layout, table, result, record.barcode, record)
+    }
+  } by {
+    absent_everywhere(layout, table, record.barcode)
+    last_step_commits(layout, table, Step { number, add: record }, record.barcode)
+  }
+
+  [Step { number, add: record }]
+}
+
 // The plan is empty if the table doesn't have the barcode.
 pub fn plan_delete(layout: Layout, barcode: Barcode) -> List<Step> {
   claim every table: List<Page> {
@@ -110,6 +124,12 @@ pub fn plan_delete(layout: Layout, barcode: Barcode) -> List<Step> {
 // A new record goes to one of its pages, by a chain if both are full, and otherwise to the reserve.
 // Returns none if there's no room until the table grows.
 pub fn plan_put(layout: Layout, record: Record) -> List<Step>? {
+  claim every table: List<Page> {
+    if succeeds and was_read_from(table) and is_sound(layout, table) and result is some(steps) {
+      is_safe_plan(layout, table, steps, record.barcode, record)
+    }
+  }
+
   pages = Candidates.read(layout, record.barcode)
   if pages.plan_replace(layout, record.barcode, record) is some(steps) { return steps }
 
@@ -117,11 +137,11 @@ pub fn plan_put(layout: Layout, record: Record) -> List<Step>? {
   if min(pages.first.size, pages.second.size) < layout.slots {
     (first, second) = layout.homes(record.barcode)
     emptier = if pages.first.size <= pages.second.size { first } else { second }
-    return [Step { number: emptier, add: record }]
+    return plan_add(layout, emptier, record)
   }
 
   if find_chain(layout, record) is some(steps) { return steps }
-  if pages.waiting.size < layout.reserve_slots { return [Step { number: reserve, add: record }] }
+  if pages.waiting.size < layout.reserve_slots { return plan_add(layout, reserve, record) }
   none
 }
 

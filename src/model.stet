@@ -92,3 +92,8 @@ pub spec fn commits(
       record.barcode == barcode or stores(layout, next, record) == stores(layout, table, record)
     }
 }
+
+// The table is sound, and doesn't have the record's barcode yet.
+pub spec fn is_new(layout: Layout, table: [Page], record: Record) -> Bool {
+  is_sound(layout, table) and says(layout, table, record.barcode, none)
+}

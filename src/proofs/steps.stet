@@ -114,3 +114,10 @@ pub proof fn last_step_commits(layout: Layout, table: [Page], step: Step, barcod
     if stores(layout, next, record) { adds_nothing_else(layout, table, step, record) }
   }
 }
+
+pub proof fn absent_everywhere(layout: Layout, table: [Page], barcode: Barcode) {
+  require says(layout, table, barcode, none)
+  claim not page_has(table, layout.homes(barcode).0, barcode)
+  claim not page_has(table, layout.homes(barcode).1, barcode)
+  claim not page_has(table, reserve, barcode)
+}

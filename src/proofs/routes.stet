@@ -1,0 +1,185 @@
+// Why a chain that's written last move first is safe to stop anywhere.
+part of chain
+
+// The steps can follow once `moved` has been copied to page `number`, and they end by adding `new`.
+spec fn is_route(
+  layout: Layout,
+  table: [Page],
+  number: Int,
+  moved: Record,
+  then: [Step],
+  new: Record,
+) -> Bool {
+  if not layout.is_home(moved.barcode, number) { return false }
+  if then.size == 0 { return moved == new }
+  step = then[0]
+  incoming = step.add else return false
+  step.number == layout.other_home(moved.barcode, number)
+    and step.erase == moved.barcode
+    and page_of(table, step.number).has(moved)
+    and (every later in then[1..] { later.number != step.number })
+    and is_route(layout, table, step.number, incoming, then[1..], new)
+}
+
+// `table` is what `start` has become, after steps on other pages.
+proof fn route_is_safe(
+  layout: Layout,
+  start: [Page],
+  table: [Page],
+  number: Int,
+  moved: Record,
+  then: [Step],
+  new: Record,
+) {
+  require is_sound(layout, table), says(layout, table, new.barcode, none)
+  require is_route(layout, start, number, moved, then, new), page_has(table, number, moved.barcode)
+  require every step in then { page_of(table, step.number) == page_of(start, step.number) }
+  claim then.size > 0 and is_safe_plan(layout, table, then, new.barcode, new)
+  decreases then.size
+
+  absent_everywhere(layout, table, new.barcode)
+  step = then[0]
+  incoming = step.add else return
+  prove is_route(layout, start, step.number, incoming, then[1..], new)
+  prove page_has(table, step.number, moved.barcode)
+  prove erases_a_copy(layout, table, step)
+  if then.size == 1 {
+    last_step_commits(layout, table, step, new.barcode)
+  } else {
+    prove page_of(table, then[1].number).has(incoming)
+    moving_is_invisible(layout, table, step)
+    next = after_step(table, step)
+    prove page_of(next, step.number).has(incoming)
+    route_is_safe(layout, start, next, step.number, incoming, then[1..], new)
+  }
+}
+
+// Each arrival ends a route through explored pages, and those are all full.
+spec fn are_routes(
+  layout: Layout,
+  table: [Page],
+  level: [Arrival],
+  explored: Set<Size>,
+  new: Record,
+) -> Bool {
+  (every number in explored { page_of(table, number).size >= layout.slots })
+    and every arrival in level { arrival.ends_route(layout, table, explored, new) }
+}
+
+spec fn Arrival.ends_route(
+  self,
+  layout: Layout,
+  table: [Page],
+  explored: Set<Size>,
+  new: Record,
+) -> Bool {
+  is_route(layout, table, @number, @record, @then, new)
+    and every step in @then { explored.has(step.number) }
+}
+
+spec fn Arrival.is_open(self, layout: Layout, table: [Page]) -> Bool {
+  page_has(table, @number, @record.barcode) or page_of(table, @number).size < layout.slots
+}
+
+// The whole chain, for an arrival that's open.
+spec fn Arrival.steps(self, table: [Page]) -> [Step] {
+  if page_has(table, @number, @record.barcode) { return @then }
+  [Step { number: @number, add: @record }] + @then
+}
+
+proof fn opening_is_safe(
+  layout: Layout,
+  table: [Page],
+  arrival: Arrival,
+  explored: Set<Size>,
+  new: Record,
+) {
+  require is_new(layout, table, new), arrival.is_open(layout, table)
+  require arrival.ends_route(layout, table, explored, new)
+  require every number in explored { page_of(table, number).size >= layout.slots }
+  claim is_safe_plan(layout, table, arrival.steps(table), new.barcode, new)
+
+  absent_everywhere(layout, table, new.barcode)
+  step = Step { number: arrival.number, add: arrival.record }
+  if page_has(table, arrival.number, arrival.record.barcode) {
+    route_is_safe(layout, table, table, arrival.number, arrival.record, arrival.then, new)
+  } else if arrival.then.size == 0 {
+    last_step_commits(layout, table, step, new.barcode)
+  } else {
+    moving_is_invisible(layout, table, step)
+    next = after_step(table, step)
+    prove page_of(next, step.number).has(arrival.record)
+    route_is_safe(layout, table, next, arrival.number, arrival.record, arrival.then, new)
+    prove arrival.steps(table)[1..] == arrival.then
+  }
+}
+
+proof fn pushing_out_extends_route(
+  layout: Layout,
+  table: [Page],
+  arrival: Arrival,
+  leaving: Record,
+  new: Record,
+) {
+  require is_sound(layout, table), page_of(table, arrival.number).has(leaving)
+  require is_route(layout, table, arrival.number, arrival.record, arrival.then, new)
+  require every step in arrival.then { step.number != arrival.number }
+  claim is_route(
+    layout,
+    table,
+    layout.other_home(leaving.barcode, arrival.number),
+    leaving,
+    [Step { number: arrival.number, erase: leaving.barcode, add: arrival.record }] + arrival.then,
+    new,
+  )
+
+  prove fits_page(layout, arrival.number, page_of(table, arrival.number))
+  prove layout.is_home(leaving.barcode, arrival.number)
+}
+
+spec fn Arrival.pushes_out(self, layout: Layout, page: [Record], pushed: [Arrival]) -> Bool {
+  pushed.size == page.size and every i, leaving in page {
+    pushed[i].number == layout.other_home(leaving.barcode, @number)
+      and pushed[i].record == leaving
+      and pushed[i].then == [Step { number: @number, erase: leaving.barcode, add: @record }] + @then
+  }
+}
+
+spec fn can_explore(
+  layout: Layout,
+  table: [Page],
+  level: [Arrival],
+  explored: Set<Size>,
+  new: Record,
+) -> Bool {
+  is_sound(layout, table)
+    and are_routes(layout, table, level, explored, new)
+    and every arrival in level { not arrival.is_open(layout, table) }
+}
+
+proof fn exploring_keeps_routes(
+  layout: Layout,
+  table: [Page],
+  arrival: Arrival,
+  earlier: [Arrival],
+  pushed: [Arrival],
+  before: Set<Size>,
+  after: Set<Size>,
+  new: Record,
+) {
+  require is_sound(layout, table), are_routes(layout, table, earlier, before, new)
+  require arrival.ends_route(layout, table, before, new), not arrival.is_open(layout, table)
+  require arrival.pushes_out(layout, page_of(table, arrival.number), pushed)
+  require not before.has(arrival.number)
+  require every number: Size {
+    after.has(number) == (before.has(number) or number == arrival.number)
+  }
+
+  claim are_routes(layout, table, earlier + pushed, after, new)
+
+  prove every i in 0..pushed.size { pushed[i].ends_route(layout, table, after, new) } by {
+    pushing_out_extends_route(layout, table, arrival, page_of(table, arrival.number)[i], new)
+  }
+
+  prove every other in earlier { other.ends_route(layout, table, after, new) }
+}
