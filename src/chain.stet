@@ -1,9 +1,10 @@
 // Searches breadth first for the shortest chain of moves that makes room for a new record.
-part proofs/routes
+part proofs/routes, proofs/shortest
 
 import ./layout { Layout, reserve }
 import ./model {
-  after_step, fits_page, is_new, is_safe_plan, is_sound, page_of, says, was_read_from,
+  after_step, avoids_reserve, fits_page, fits_within, has_chain, is_shortest, moves_in, is_new,
+  is_safe_plan, is_sound, page_of, says, was_read_from,
 }
 import ./pages { Page, Pages, Step, has_barcode }
 import ./proofs/steps {
@@ -24,6 +25,16 @@ pub fn find_chain(layout: Layout, record: Record) -> List<Step>? {
     }
   }
 
+  claim every table: List<Page> {
+    if succeeds and was_read_from(table) {
+      if result is some(steps) {
+        is_shortest(layout, table, record, steps) and avoids_reserve(steps)
+      } else {
+        not has_chain(layout, table, record, layout.max_moves)
+      }
+    }
+  }
+
   (first, second) = layout.homes(record.barcode)
   var level: List<Arrival> = [
     Arrival { number: first, record, then: [] },
@@ -32,6 +43,14 @@ pub fn find_chain(layout: Layout, record: Record) -> List<Step>? {
   var explored = Set<Size>(), moves = 0
 
   loop {
+    invariant 0 <= moves <= layout.max_moves and has_depth(level, moves)
+    invariant every table: List<Page> {
+      if was_read_from(table) {
+        is_frontier(layout, table, level, explored, record, moves)
+          and not has_chain(layout, table, record, moves - 1)
+      }
+    }
+
     invariant every table: List<Page> {
       if was_read_from(table) and is_new(layout, table, record) {
         are_routes(layout, table, level, explored, record)
@@ -53,11 +72,31 @@ pub fn find_chain(layout: Layout, record: Record) -> List<Step>? {
         }
       }
 
+      prove every table: List<Page> {
+        if was_read_from(table) { moves_in(steps) == moves }
+      }
+
       return steps
     }
 
+    prove every table: List<Page> {
+      if was_read_from(table) { not has_chain(layout, table, record, moves) }
+    } by {
+      prove is_blocked(layout, table, level, 0)
+    }
+
     if moves == layout.max_moves { return none }
-    level = next_level(layout, level, edit explored)
+    spec before = explored
+    next = next_level(layout, level, edit explored)
+    prove every table: List<Page> {
+      if was_read_from(table) {
+        is_frontier(layout, table, next, explored, record, moves + 1)
+      }
+    } by {
+      frontier_advances(layout, table, Turn { level, before, next, after: explored }, record, moves)
+    }
+
+    level = next
     moves += 1
   }
 }
@@ -109,8 +148,33 @@ fn next_level(layout: Layout, level: [Arrival], edit explored: Set<Size>) -> Lis
     }
   }
 
+  claim if succeeds {
+    every arrival in level { explored.has(arrival.number) }
+  }
+
+  claim if succeeds {
+    every depth: u8 {
+      if has_depth(level, depth) { has_depth(result, depth + 1) }
+    }
+  }
+
+  claim every table: List<Page> {
+    if succeeds and was_read_from(table) {
+      has_exits(layout, table, result, old explored, explored)
+    }
+  }
+
   var next = List<Arrival>()
-  for arrival in level {
+  for at, arrival in level {
+    invariant every i in 0..at { explored.has(level[i].number) }
+    invariant every depth: u8 {
+      if has_depth(level, depth) { has_depth(next, depth + 1) }
+    }
+
+    invariant every table: List<Page> {
+      if was_read_from(table) { has_exits(layout, table, next, old explored, explored) }
+    }
+
     invariant every number in old explored { explored.has(number) }
     invariant every table: List<Page> {
       every new: Record {
@@ -136,6 +200,15 @@ fn next_level(layout: Layout, level: [Arrival], edit explored: Set<Size>) -> Lis
       exploring_keeps_routes(
         layout, table, arrival, earlier, pushed, explored_earlier, explored, new,
       )
+    }
+
+    prove every table: List<Page> {
+      if was_read_from(table) {
+        has_exits(layout, table, earlier + pushed, old explored, explored)
+      }
+    } by {
+      turn = Turn { level, before: old explored, next: earlier, after: explored_earlier }
+      exploring_adds_exits(layout, table, arrival, turn, pushed, explored)
     }
 
     next.append(pushed)

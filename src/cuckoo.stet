@@ -4,7 +4,10 @@
 // copies equal, and only a plan's last step changes what a lookup finds.
 import ./chain { find_chain }
 import ./layout { Layout, reserve }
-import ./model { after_step, is_new, page_of, is_safe_plan, is_sound, says, was_read_from }
+import ./model {
+  after_step, avoids_reserve, has_chain, is_shortest, is_new, page_of, is_safe_plan, is_sound, says,
+  was_read_from,
+}
 import ./pages { Damage, Page, Pages, Step, find, has_barcode }
 import ./proofs/steps { absent_everywhere, last_step_commits, moving_is_invisible, page_has }
 import ./record { Barcode, Record }
@@ -127,6 +130,25 @@ pub fn plan_put(layout: Layout, record: Record) -> List<Step>? {
   claim every table: List<Page> {
     if succeeds and was_read_from(table) and is_sound(layout, table) and result is some(steps) {
       is_safe_plan(layout, table, steps, record.barcode, record)
+    }
+  }
+
+  // A new record takes a shortest chain, and only does without if there's none within the limit.
+  claim every table: List<Page> {
+    if succeeds and was_read_from(table) and is_new(layout, table, record) {
+      is_blocked = not has_chain(layout, table, record, layout.max_moves)
+      if result is some(steps) {
+        is_shortest(layout, table, record, steps) and (avoids_reserve(steps) or is_blocked)
+      } else {
+        is_blocked and page_of(table, reserve).size == layout.reserve_slots
+      }
+    }
+  }
+
+  // A barcode that the table has can always be updated.
+  claim every table: List<Page> {
+    if succeeds and was_read_from(table) and is_sound(layout, table) and result is none {
+      is_new(layout, table, record)
     }
   }
 

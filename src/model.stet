@@ -97,3 +97,40 @@ pub spec fn commits(
 pub spec fn is_new(layout: Layout, table: [Page], record: Record) -> Bool {
   is_sound(layout, table) and says(layout, table, record.barcode, none)
 }
+
+// Some chain of at most this many moves makes room for the record on one of its pages.
+pub spec fn has_chain(layout: Layout, table: [Page], record: Record, moves: Int) -> Bool {
+  (first, second) = layout.homes(record.barcode)
+  fits_within(layout, table, record, first, moves)
+    or fits_within(layout, table, record, second, moves)
+}
+
+// The page has a free slot or a copy of the record, or one of its records can go to its other page.
+pub spec fn fits_within(
+  layout: Layout,
+  table: [Page],
+  record: Record,
+  number: Int,
+  moves: Int,
+) -> Bool {
+  decreases max(moves, 0)
+
+  if moves < 0 { return false }
+  page = page_of(table, number)
+  page.size < layout.slots
+    or (any twin in page { twin.barcode == record.barcode })
+    or (moves > 0 and any leaving in page {
+      fits_within(layout, table, leaving, layout.other_home(leaving.barcode, number), moves - 1)
+    })
+}
+
+// Each move ends with an erasure.
+pub spec fn moves_in(steps: [Step]) -> Int { steps.count(step => step.erase is not none) }
+
+pub spec fn is_shortest(layout: Layout, table: [Page], record: Record, steps: [Step]) -> Bool {
+  moves_in(steps) <= layout.max_moves and not has_chain(layout, table, record, moves_in(steps) - 1)
+}
+
+pub spec fn avoids_reserve(steps: [Step]) -> Bool {
+  every step in steps { step.number != reserve }
+}
