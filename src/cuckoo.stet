@@ -169,6 +169,23 @@ pub fn plan_put(layout: Layout, record: Record) -> List<Step>? {
 
 // Shares a bucket page's records between the two pages that it becomes in the `larger` table.
 pub fn split(larger: Layout, number: Size, page: [Record]) -> (Page, Page) {
+  // No record is lost or made up, and each lands where a lookup will search for it.
+  claim if succeeds {
+    result.0.size + result.1.size == page.size
+      and (every record: Record {
+        page.has(record) == (result.0.has(record) or result.1.has(record))
+      })
+      and (every record in result.0 { larger.is_home(record.barcode, 2 * number - 1) })
+      and every record in result.1 { larger.is_home(record.barcode, 2 * number) }
+  }
+
+  claim if fails {
+    any record in page {
+      not larger.is_home(record.barcode, 2 * number - 1)
+        and not larger.is_home(record.barcode, 2 * number)
+    }
+  }
+
   var low = Page(), high = Page()
   for record in page {
     if larger.is_home(record.barcode, 2 * number - 1) {

@@ -59,3 +59,17 @@ pub fn Layout.other_home(self, barcode: Barcode, number: Int) -> Size {
 
 // In the doubled table, page n has become pages 2n - 1 and 2n.
 pub fn Layout.doubled(self) -> Layout? { Layout { ..self, half: try Half.of(2 * @half) } }
+
+pub proof fn doubling_splits_homes(layout: Layout, larger: Layout, barcode: Barcode, number: Size) {
+  require layout.doubled() == larger, layout.is_home(barcode, number)
+  claim larger.is_home(barcode, 2 * number - 1) or larger.is_home(barcode, 2 * number)
+
+  bits = hash(layout.seed, barcode)
+  position_doubles(u32.wrap(bits), layout.half, larger.half)
+  position_doubles(u32(bits >> 32), layout.half, larger.half)
+}
+
+proof fn position_doubles(bits: u32, half: Half, twice: Half) {
+  require twice == 2 * half
+  claim position(bits, twice) / 2 == position(bits, half)
+}

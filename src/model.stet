@@ -29,6 +29,11 @@ pub spec fn is_sound(layout: Layout, table: [Page]) -> Bool {
     and every record in page_of(table, reserve) { not is_in_bucket(layout, table, record) }
 }
 
+pub proof fn an_empty_table_is_sound(layout: Layout, table: [Page]) {
+  require table.size == layout.bucket_pages() + 1, every page in table { page.size == 0 }
+  claim is_sound(layout, table)
+}
+
 pub spec fn fits_page(layout: Layout, number: Int, page: [Record]) -> Bool {
   0 <= number <= layout.bucket_pages()
     and page.size <= layout.capacity(number)
