@@ -3,13 +3,11 @@ part proofs/routes, proofs/shortest
 
 import ./layout { Layout, reserve }
 import ./model {
-  after_step, avoids_reserve, fits_page, fits_within, has_chain, is_shortest, moves_in, is_new,
-  is_safe_plan, is_sound, page_of, says, was_read_from,
+  after_step, avoids_reserve, fits_within, has_chain, is_new, is_safe_plan, is_shortest, is_sound,
+  moves_in, page_of, says, was_read_from,
 }
 import ./pages { Page, Pages, Step, has_barcode }
-import ./proofs/steps {
-  absent_everywhere, erases_a_copy, last_step_commits, moving_is_invisible, page_has,
-}
+import ./proofs/steps { absent_everywhere, last_step_commits, moving_is_invisible, page_has }
 import ./record { Barcode, Record }
 
 // A record that would move to page `number`, and the steps that would follow once it's there.
@@ -72,17 +70,7 @@ pub fn find_chain(layout: Layout, record: Record) -> List<Step>? {
         }
       }
 
-      prove every table: List<Page> {
-        if was_read_from(table) { moves_in(steps) == moves }
-      }
-
       return steps
-    }
-
-    prove every table: List<Page> {
-      if was_read_from(table) { not has_chain(layout, table, record, moves) }
-    } by {
-      prove is_blocked(layout, table, level, 0)
     }
 
     if moves == layout.max_moves { return none }
@@ -115,13 +103,7 @@ fn first_opening(layout: Layout, level: [Arrival]) -> List<Step>? {
     }
   }
 
-  for at, arrival in level {
-    invariant every table: List<Page> {
-      if was_read_from(table) {
-        every i in 0..at { not level[i].is_open(layout, table) }
-      }
-    }
-
+  for arrival in level {
     page = Pages.read(arrival.number)
 
     // A kill left a copy here, so this move is half made, and only its erasure remains.
@@ -165,16 +147,7 @@ fn next_level(layout: Layout, level: [Arrival], edit explored: Set<Size>) -> Lis
   }
 
   var next = List<Arrival>()
-  for at, arrival in level {
-    invariant every i in 0..at { explored.has(level[i].number) }
-    invariant every depth: u8 {
-      if has_depth(level, depth) { has_depth(next, depth + 1) }
-    }
-
-    invariant every table: List<Page> {
-      if was_read_from(table) { has_exits(layout, table, next, old explored, explored) }
-    }
-
+  for arrival in level {
     invariant every number in old explored { explored.has(number) }
     invariant every table: List<Page> {
       every new: Record {
@@ -200,15 +173,6 @@ fn next_level(layout: Layout, level: [Arrival], edit explored: Set<Size>) -> Lis
       exploring_keeps_routes(
         layout, table, arrival, earlier, pushed, explored_earlier, explored, new,
       )
-    }
-
-    prove every table: List<Page> {
-      if was_read_from(table) {
-        has_exits(layout, table, earlier + pushed, old explored, explored)
-      }
-    } by {
-      turn = Turn { level, before: old explored, next: earlier, after: explored_earlier }
-      exploring_adds_exits(layout, table, arrival, turn, pushed, explored)
     }
 
     next.append(pushed)

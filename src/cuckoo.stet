@@ -5,11 +5,11 @@
 import ./chain { find_chain }
 import ./layout { Layout, reserve }
 import ./model {
-  after_step, avoids_reserve, has_chain, is_shortest, is_new, page_of, is_safe_plan, is_sound, says,
+  after_step, avoids_reserve, has_chain, is_new, is_safe_plan, is_shortest, is_sound, page_of, says,
   was_read_from,
 }
 import ./pages { Damage, Page, Pages, Step, find, has_barcode }
-import ./proofs/steps { absent_everywhere, last_step_commits, moving_is_invisible, page_has }
+import ./proofs/steps { absent_everywhere, last_step_commits, moving_is_invisible }
 import ./record { Barcode, Record }
 
 pub fn lookup(layout: Layout, barcode: Barcode) -> Record? {

@@ -41,15 +41,11 @@ proof fn route_is_safe(
   step = then[0]
   incoming = step.add else return
   prove is_route(layout, start, step.number, incoming, then[1..], new)
-  prove page_has(table, step.number, moved.barcode)
-  prove erases_a_copy(layout, table, step)
   if then.size == 1 {
     last_step_commits(layout, table, step, new.barcode)
   } else {
-    prove page_of(table, then[1].number).has(incoming)
     moving_is_invisible(layout, table, step)
     next = after_step(table, step)
-    prove page_of(next, step.number).has(incoming)
     route_is_safe(layout, start, next, step.number, incoming, then[1..], new)
   }
 }
@@ -108,33 +104,8 @@ proof fn opening_is_safe(
   } else {
     moving_is_invisible(layout, table, step)
     next = after_step(table, step)
-    prove page_of(next, step.number).has(arrival.record)
     route_is_safe(layout, table, next, arrival.number, arrival.record, arrival.then, new)
-    prove arrival.steps(table)[1..] == arrival.then
   }
-}
-
-proof fn pushing_out_extends_route(
-  layout: Layout,
-  table: [Page],
-  arrival: Arrival,
-  leaving: Record,
-  new: Record,
-) {
-  require is_sound(layout, table), page_of(table, arrival.number).has(leaving)
-  require is_route(layout, table, arrival.number, arrival.record, arrival.then, new)
-  require every step in arrival.then { step.number != arrival.number }
-  claim is_route(
-    layout,
-    table,
-    layout.other_home(leaving.barcode, arrival.number),
-    leaving,
-    [Step { number: arrival.number, erase: leaving.barcode, add: arrival.record }] + arrival.then,
-    new,
-  )
-
-  prove fits_page(layout, arrival.number, page_of(table, arrival.number))
-  prove layout.is_home(leaving.barcode, arrival.number)
 }
 
 spec fn Arrival.pushes_out(self, layout: Layout, page: [Record], pushed: [Arrival]) -> Bool {
@@ -176,10 +147,4 @@ proof fn exploring_keeps_routes(
   }
 
   claim are_routes(layout, table, earlier + pushed, after, new)
-
-  prove every i in 0..pushed.size { pushed[i].ends_route(layout, table, after, new) } by {
-    pushing_out_extends_route(layout, table, arrival, page_of(table, arrival.number)[i], new)
-  }
-
-  prove every other in earlier { other.ends_route(layout, table, after, new) }
 }

@@ -113,9 +113,6 @@ proof fn blocking_passes_back(
 
     blocking_passes_back(layout, table, turn, new, depth, moves - 1)
   }
-
-  prove is_blocked(layout, table, turn.level, moves)
-  prove every number in turn.after { is_stuck(layout, table, number, moves) }
 }
 
 proof fn frontier_advances(layout: Layout, table: [Page], turn: Turn, new: Record, depth: Int) {
@@ -136,30 +133,5 @@ proof fn frontier_advances(layout: Layout, table: [Page], turn: Turn, new: Recor
 spec fn has_depth(level: [Arrival], depth: Int) -> Bool {
   every arrival in level {
     arrival.number != reserve and avoids_reserve(arrival.then) and moves_in(arrival.then) == depth
-  }
-}
-
-proof fn exploring_adds_exits(
-  layout: Layout,
-  table: [Page],
-  arrival: Arrival,
-  turn: Turn,
-  pushed: [Arrival],
-  explored: Set<Size>,
-) {
-  require has_exits(layout, table, turn.next, turn.before, turn.after)
-  require arrival.pushes_out(layout, page_of(table, arrival.number), pushed)
-  require every number in explored { turn.after.has(number) or number == arrival.number }
-  claim has_exits(layout, table, turn.next + pushed, turn.before, explored)
-
-  prove every moves in 0..beyond_any_limit {
-    if is_blocked(layout, table, turn.next + pushed, moves) {
-      is_blocked(layout, table, turn.next, moves) and is_stuck(layout, table, arrival.number, moves)
-    }
-  } by {
-    prove is_blocked(layout, table, pushed, moves)
-    prove every i, leaving in page_of(table, arrival.number) {
-      not fits_within(layout, table, pushed[i].record, pushed[i].number, moves)
-    }
   }
 }

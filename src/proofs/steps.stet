@@ -24,11 +24,6 @@ proof fn pages_still_fit(layout: Layout, table: [Page], step: Step) {
   claim every number in 0..table.size {
     fits_page(layout, number, page_of(after_step(table, step), number))
   }
-
-  page = page_of(table, step.number)
-  prove fits_page(layout, step.number, page)
-  prove step.outcome(page).size <= layout.capacity(step.number)
-  prove fits_page(layout, step.number, step.outcome(page))
 }
 
 // What the step erases has a copy on its other page.
@@ -49,11 +44,9 @@ proof fn survives(layout: Layout, table: [Page], step: Step, record: Record) {
   if step.erase == record.barcode {
     other = layout.other_home(record.barcode, step.number)
     if page_of(table, other).first_where(twin => twin.barcode == record.barcode) is some(twin) {
-      prove stores(layout, table, twin)
-      prove twin == record
+      // Copies agree, so what's on the other page is this very record.
+      prove stores(layout, table, twin) and twin == record
     }
-
-    prove page_of(after_step(table, step), other).has(record)
   }
 }
 
@@ -79,7 +72,6 @@ pub proof fn moving_is_invisible(layout: Layout, table: [Page], step: Step) {
     stores(layout, next, record) == stores(layout, table, record)
   } by {
     if stores(layout, table, record) { survives(layout, table, step, record) }
-    if stores(layout, next, record) { adds_nothing_else(layout, table, step, record) }
   }
 }
 
