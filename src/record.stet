@@ -1,5 +1,4 @@
 // What the table keeps: a barcode, and the aisle and shelf where it belongs.
-import arrays
 
 const barcode_bytes = 48
 const label_bytes = 16
@@ -63,12 +62,18 @@ pub fn Record.write_slot(self, edit slot: [u8]) {
   slot[barcode_bytes + label_bytes..].copy_from(@shelf)
 }
 
+fn field_at<n>(slot: [u8], start: Size) -> [u8; n] {
+  var field = [u8(0); n]
+  field.copy_from(slot[start..][..n])
+  field
+}
+
 pub fn Record.from_slot(slot: [u8]) -> Record {
   require slot.size == slot_bytes
 
   Record {
-    barcode: arrays.filled_by(i => slot[i]),
-    aisle: arrays.filled_by(i => slot[barcode_bytes + i]),
-    shelf: arrays.filled_by(i => slot[barcode_bytes + label_bytes + i]),
+    barcode: field_at<barcode_bytes>(slot, 0),
+    aisle: field_at<label_bytes>(slot, barcode_bytes),
+    shelf: field_at<label_bytes>(slot, barcode_bytes + label_bytes),
   }
 }
