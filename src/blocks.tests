@@ -1,3 +1,4 @@
+import codec
 import ./fixtures { item, small_layout }
 import ./layout { max_slots }
 
@@ -31,4 +32,16 @@ test "zeros, a short block and the other kind of block are refused" {
 test "a page that this table can't have is refused" {
   expect decode_page(roomy, encode_page(5, [])) is none
   expect decode_page(roomy, encode_page(0, [item(1), item(2), item(3)])) is none
+}
+
+// A change that fails this test would make existing tables unreadable.
+test "the format and the hash stay as they are" {
+  layout = Layout { half: 1000, slots: 3, reserve_slots: 4, max_moves: 5, seed: 6 }
+  expect codec.hex(encode_header(layout)[4..32])
+    == "6375636b6f6f2066696c6501" + "0600000000000000" + "e8030000" + "03040500"
+
+  page = encode_page(7, [item(1), item(2, 9)])
+  expect codec.hex(page[4..16]) == "02000000" + "0700000000000000"
+  expect (page[16], page[96], page[144], page[160]) == ('1', '2', 'A', '9')
+  expect layout.homes(item(1).barcode) == (475, 1692)
 }
