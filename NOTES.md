@@ -23,3 +23,21 @@
 5. The chain that makes room is a shortest one within the search limit, and a record only goes to
    the reserve if there's no such chain.
 6. A damaged page is reported. It never passes for a shelf, or for "not found".
+
+## Other rules
+
+- Barcodes are compared byte for byte, so leading zeros and case matter, and `list` sorts them as
+  bytes. Check digits aren't verified. No field may have a space or a control character.
+- A change whose command was killed or failed may have been made. If so, a power cut can still undo
+  it until the next command that writes.
+- A duplicate keeps its slot until its barcode is put or deleted, or a chain needs the room. Erasing
+  it then counts as one move.
+- A record stays in the reserve even if a delete frees a slot for it. Growth places it afresh, and
+  it only waits again if it has no chain in the larger table either.
+- In a `load`, a later line replaces an earlier one with the same barcode. `load` and `scan` skip
+  blank lines. `scan` exits with the highest code that a `get` of one of its barcodes would have.
+- Writers wait their turn with no time limit, even behind a `load` that's waiting for its input.
+- Growth and `load` need disk space for the new table beside the old one. After a kill, the next
+  writer removes their unfinished file, table.draft.
+- Only the page that was written last can be repaired. Other damage fails the commands that read
+  that page, including growth and `load`. To rescue the rest, `list` it into a new table.
