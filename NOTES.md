@@ -28,8 +28,9 @@
 
 - Barcodes are compared byte for byte, so leading zeros and case matter, and `list` sorts them as
   bytes. Check digits aren't verified. No field may have a space or a control character.
-- A change whose command was killed or failed may have been made. If so, a power cut can still undo
-  it until the next command that writes.
+- A change whose command was killed or failed may have been made. The next `put`, `delete`, `load`
+  or `grow` settles that for good, even if it changes nothing itself. Until then, a power cut can
+  still undo the change, and damage to its page can still complete it.
 - A duplicate keeps its slot until its barcode is put or deleted, or a chain needs the room. Erasing
   it then counts as one move.
 - A record stays in the reserve even if a delete frees a slot for it. Growth places it afresh, and

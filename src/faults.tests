@@ -1,6 +1,7 @@
 // These tests run the real main through kills, power cuts, failing disks and races.
 import tasks
 import server/scenarios { check_all_or_nothing, check_concurrent, power_loss, run_command }
+import ./fixtures { flip_byte }
 import ./main
 
 with scenarios
@@ -73,6 +74,25 @@ test "whatever a broken chain left, an old shelf or a deleted barcode never come
     expect run_command("db scan", input: "{deleted}\n{updated}\n").stdout
       == "{deleted} ?\n{updated} 9 Z\n"
     expect ok("check").starts_with("records: 6\n")
+  })
+}
+
+test "after a broken change and any writer, damage to a block never changes an answer" {
+  change = each("put a 9 Z", "delete a", "put d 4 D")
+  with_crowded_table(() => {
+    _ = simulate(() => run_command("db {change}"))
+    expect run_command("db delete absent").exit_code == 1  // This writer changes no page.
+    barcodes = "a\nb\nc\nd\n"
+    settled = run_command("db scan", input: barcodes).stdout
+    power_loss()
+    for block in 0..7 {
+      flip_byte(block * 4096 + 16)
+      scan = run_command("db scan", input: barcodes)
+      answers = scan.stdout.lines()
+      expect answers.size == 4 and (scan.exit_code == 4) == answers.has("!")
+      for i, line in settled.lines() { expect answers[i] == line or answers[i] == "!" }
+      flip_byte(block * 4096 + 16)
+    }
   })
 }
 

@@ -1,4 +1,5 @@
 // Helpers for the tests of several modules.
+import server/scenarios { read_file_bytes, write_file }
 import ./layout { Half, Layout, Slots }
 import ./pages { Page, Pages, Step }
 import ./record { Record }
@@ -27,4 +28,11 @@ pub fn Memory.run(edit self, steps: [Step]) {
     @pages[step.number] = step.applied_to(@pages[step.number])
     expect @pages[step.number].size <= @layout.capacity(step.number)
   }
+}
+
+// Damages the table in the folder db of a simulated machine, or undoes that.
+pub fn flip_byte(at: Int) {
+  var bytes = read_file_bytes("db/table") else panic("there's a table")
+  bytes[at] ^= 1
+  write_file("db/table", bytes)
 }

@@ -2,6 +2,7 @@
 import server/scenarios {
   CommandResult, becomes_true, main_host, read_file_bytes, run_command, start_command, write_file,
 }
+import ./fixtures { flip_byte }
 
 with scenarios
 
@@ -64,12 +65,6 @@ test "bad words and options are refused" {
   })
 }
 
-fn flip_byte(at: Int) {
-  var bytes = read_file_bytes("db/table") else panic("there's a table")
-  bytes[at] ^= 1
-  write_file("db/table", bytes)
-}
-
 test "damage isn't mistaken for a missing barcode" {
   with_table("--pages 2", () => {
     _ = ok("put a 1 1") + ok("put b 1 1")
@@ -78,6 +73,26 @@ test "damage isn't mistaken for a missing barcode" {
     expect run_command("db put a 2 2") == refusal(4, "page 1 is damaged")
     flip_byte(20)
     expect run_command("db get b") == refusal(4, "the header is damaged, or the file isn't a table")
+  })
+}
+
+// Leaves the table as `put a 9 Z` would, if it were killed between the spare and the page.
+fn kill_put_after_spare() {
+  before = read_file_bytes("db/table") else panic("there's a table")
+  _ = ok("put a 9 Z")
+  after = read_file_bytes("db/table") else panic("there's a table")
+  write_file("db/table", after[..2 * 4096] + before[2 * 4096..])
+}
+
+test "damage doesn't bring back a killed put that a later one has overruled" {
+  with_table("--pages 2", () => {
+    _ = ok("put a 1 A")
+    kill_put_after_spare()
+    expect ok("get a") == "a 1 A\n"
+    _ = ok("put a 1 A")
+    flip_byte(3 * 4096 + 16)
+    expect run_command("db get a") == refusal(4, "page 1 is damaged")
+    expect run_command("db check").exit_code == 4
   })
 }
 

@@ -9,6 +9,7 @@ import ./pages { Damage, Page, Pages, Step }
 
 const header_offset = 0
 const spare_offset = block_bytes
+const blank_block = [u8(0); block_bytes]
 
 fn page_offset(number: Size) -> Int { (2 + number) * block_bytes }
 
@@ -26,7 +27,7 @@ pub fn TableFile.open(take file: io.File) -> TableFile {
 // Begins a table in an empty file. The caller has to write each of its pages.
 pub fn TableFile.begin(take file: io.File, layout: Layout) -> TableFile {
   file.write_at(header_offset, encode_header(layout))
-  file.write_at(spare_offset, [u8(0); block_bytes])
+  file.write_at(spare_offset, blank_block)
   TableFile { file, layout }
 }
 
@@ -50,18 +51,22 @@ pub TableFile is Pages {
   fn read(self, number: Size) -> Page { @page(number) }
 }
 
-// Finishes the last page write of an earlier run. A writer has to call this first, since its own
-// first write gives up the spare copy.
+// Settles the last page write of an earlier run, so that the spare on the disk is blank or the same
+// as its page. A writer has to call this first, since its own first write gives up the spare copy.
 pub fn TableFile.recover(self) {
-  (number, spare) = @page_at(spare_offset) else return
+  // A spare that reads as blank is cleared again, since the last try may not have reached the disk.
+  (number, spare) = @page_at(spare_offset) else return @clear_spare()
 
-  // The write in place never began, so the spare may not be durable, and can't protect one now.
-  if @copy_at(page_offset(number), number) is some(page) and page != spare { return }
+  // The write in place never began, so the spare may not be durable, and can't protect one now. If
+  // it were left, damage to the page would later bring out a change that was never made.
+  if @copy_at(page_offset(number), number) is some(page) and page != spare { return @clear_spare() }
 
   // A page that reads back whole is written again too. If its sync failed, it's only in the
   // system's cache, and another sync alone wouldn't save it.
   @write_synced(page_offset(number), encode_page(number, spare))
 }
+
+fn TableFile.clear_spare(self) { @write_synced(spare_offset, blank_block) }
 
 // Makes each step durable before the next begins.
 pub fn TableFile.run(self, steps: [Step]) {

@@ -61,6 +61,30 @@ test "what the next writer finds after a failed write or sync is durable" {
   expect seen == crowd() or seen == crowd()[1..]
 }
 
+// Writes `page` to the spare as a copy of page 1, like a writer that's then killed.
+fn leave_spare(table: TableFile, page: Page, is_synced: Bool) {
+  table.file.write_at(spare_offset, encode_page(1, page))
+  if is_synced { table.file.sync() }
+}
+
+test "a spare whose page was never written can't stand in once a writer has recovered" {
+  table = new_table()
+  leave_spare(table, crowd()[1..], is_synced: each(true, false))
+
+  // A recovery that fails may leave a spare that reads as blank, but isn't on the disk.
+  if each(true, false) {
+    Fs.failing_changes = [each(0..2)]
+    expect table.recover() fails io.Error { .. }
+  }
+
+  reopen().recover()
+  Disk.restart(each(0..4))
+  next = reopen()
+  expect next.page(1) == crowd()
+  next.file.write_at(page_offset(1) + 16, "?")
+  expect next.page(1) fails Damage.page(1)
+}
+
 test "a step that changes nothing writes nothing" {
   table = new_table()
   changes = Fs.changes_tried
