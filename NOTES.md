@@ -8,6 +8,10 @@
   when someone asks. It never shrinks.
 - **Does "a kill" include a power cut?** It's taken to, since protecting a page write is mostly for
   that. The disk has to keep what it has synced, and not harm one page while it writes another.
+- **What if a page is damaged after a kill, and before the next writer?** If the killed change had
+  got as far as that page's spare copy, the file looks just as it does after a half-written page. So
+  the change then counts as made, as rule 3 allows, though an earlier scan didn't show it. `check`
+  reports the page. Refusing the scan instead would make every half-written page an outage.
 - **How long are barcodes, aisles and shelves?** The spec doesn't say, but one record can only take
   another's place if all slots are one size. A barcode gets 48 bytes, as the longest GS1-128 needs,
   and an aisle and a shelf get 16 each.
@@ -40,5 +44,8 @@
 - Writers wait their turn with no time limit, even behind a `load` that's waiting for its input.
 - Growth and `load` need disk space for the new table beside the old one. After a kill, the next
   writer removes their unfinished file, table.draft.
-- Only the page that was written last can be repaired. Other damage fails the commands that read
-  that page, including growth and `load`. To rescue the rest, `list` it into a new table.
+- Only the page that was written last can be repaired, which the next writer does. Meanwhile `get`,
+  `scan` and `list` answer from its spare copy, and `check` reports it with exit code 4, even if it
+  was a power cut that tore it.
+- Other damage fails the commands that read that page, including growth and `load`. To rescue the
+  rest, `list` it into a new table.

@@ -77,7 +77,7 @@ test "whatever a broken chain left, an old shelf or a deleted barcode never come
   })
 }
 
-test "after a broken change and any writer, damage to a block never changes an answer" {
+test "after a broken change and any writer, damage is reported and never changes an answer" {
   change = each("put a 9 Z", "delete a", "put d 4 D")
   with_crowded_table(() => {
     _ = simulate(() => run_command("db {change}"))
@@ -91,6 +91,9 @@ test "after a broken change and any writer, damage to a block never changes an a
       answers = scan.stdout.lines()
       expect answers.size == 4 and (scan.exit_code == 4) == answers.has("!")
       for i, line in settled.lines() { expect answers[i] == line or answers[i] == "!" }
+
+      // Block 1 is the spare, which holds nothing that's needed now.
+      expect run_command("db check").exit_code == if block == 1 { 0 } else { 4 }
       flip_byte(block * 4096 + 16)
     }
   })

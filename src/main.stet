@@ -146,7 +146,7 @@ fn run(folder: Path, command: Command) -> u8 {
       return report_damage(survey.damage)
     }
     :check => {
-      survey = store.read_all(folder)
+      survey = store.check(folder)
       print_counts(survey)
       return report_damage(survey.damage)
     }
@@ -160,6 +160,7 @@ fn describe_damage(damage: Damage) -> Text {
     :header => "the header is damaged, or the file isn't a table"
     :size => "the table's file has the wrong size"
     :page(number) => "{page_name(number)} is damaged"
+    :repairable_page(number) => "{page_name(number)} is damaged, but the next write will repair it"
     :copies(barcode) => "the copies of {record.text(barcode)} disagree"
   }
 }

@@ -96,6 +96,31 @@ test "damage doesn't bring back a killed put that a later one has overruled" {
   })
 }
 
+test "check reports a page that the spare stands in for, until a writer repairs it" {
+  with_table("--pages 2", () => {
+    _ = ok("put a 1 A")
+    flip_byte(3 * 4096 + 16)
+    checked = run_command("db check")
+    expect (checked.exit_code, checked.stderr)
+      == (4, "cuckoo: page 1 is damaged, but the next write will repair it\n")
+    expect ok("get a") == "a 1 A\n" and ok("list") == "a 1 A\n"
+    _ = ok("put b 2 B")
+    expect ok("check").starts_with("records: 2\n")
+    expect ok("get a") == "a 1 A\n"
+  })
+}
+
+test "check reports damage that completes a killed put before any writer has settled it" {
+  with_table("--pages 2", () => {
+    _ = ok("put a 1 A")
+    kill_put_after_spare()
+    _ = ok("check")
+    flip_byte(3 * 4096 + 16)
+    expect ok("get a") == "a 9 Z\n"
+    expect run_command("db check").exit_code == 4
+  })
+}
+
 test "a record waits in the reserve until the table grows" {
   with_table("--pages 2 --slots 1 --reserve 1 --seed 1", () => {
     _ = ok("put a 1 1") + ok("put b 1 1")

@@ -5,7 +5,12 @@ import ./record { Barcode, Record }
 
 pub type Page = List<Record>
 
-pub type Damage = header | size | page(Int) | copies(Barcode)
+pub type Damage =
+  | header
+  | size
+  | page(Int)
+  | repairable_page(Int)  // The spare stands in for it, so nothing is lost.
+  | copies(Barcode)
 
 pub port Pages {
   read(number: Size) readonly -> Page fails io.Error | Damage

@@ -43,6 +43,14 @@ pub fn read_all(folder: Path) -> Survey {
   with Pages = table { survey.survey(table.layout) }
 }
 
+// Like `read_all`, but a page counts as damaged even if the spare stands in for it.
+pub fn check(folder: Path) -> Survey {
+  table = open_to_read(folder)
+  var found = with Pages = table { survey.survey(table.layout) }
+  if table.repairable_page() is some(number) { found.damage.push(:repairable_page(number)) }
+  found
+}
+
 // One turn at changing the table. Each method has made its change durable when it returns.
 type Writer { folder: Path, turn: io.Lock, table: TableFile }
 

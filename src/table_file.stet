@@ -47,6 +47,12 @@ pub fn TableFile.page(self, number: Size) -> Page {
   @copy_at(spare_offset, number) else fail Damage.page(number)
 }
 
+// The page that the spare is standing in for, if there is one.
+pub fn TableFile.repairable_page(self) -> Size? {
+  (number, _) = try @page_at(spare_offset)
+  if @copy_at(page_offset(number), number) is none { number } else { none }
+}
+
 pub TableFile is Pages {
   fn read(self, number: Size) -> Page { @page(number) }
 }
