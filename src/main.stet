@@ -80,11 +80,24 @@ fn print_counts(survey: Survey) {
   Console.print("max moves: {layout.max_moves}")
 }
 
+fn get(folder: Path, barcode: Str) -> u8 {
+  claim store.get.calls.size <= 1
+  claim never uses files except [store.get]
+
+  found = store.get(folder, parse_barcode(as_typed(barcode)))
+  Console.print((found else return report_missing(barcode)).line())
+  0
+}
+
 // Prints one line for each barcode, so that a scanner stays in step with its answers. It holds no
 // lock while it waits for the next. Returns the highest exit code that a `get` would have had.
 fn scan(folder: Path) -> u8 {
+  claim never uses files except [answer, io.each_stdin_line]
+
   var exit_code: u8 = 0
   io.each_stdin_line(line => {
+    claim answer.calls.size <= 1
+
     barcode = line.trim()
     if barcode.is_empty() { return }
     exit_code = max(exit_code, reporting(() => answer(folder, barcode)))
@@ -94,6 +107,9 @@ fn scan(folder: Path) -> u8 {
 }
 
 fn answer(folder: Path, barcode: [u8]) -> u8 {
+  claim store.get.calls.size <= 1
+  claim never uses files except [store.get]
+
   found = store.get(folder, parse_barcode(barcode)) catch e {
     Console.print("!")
     fail e
@@ -129,10 +145,7 @@ fn run(folder: Path, command: Command) -> u8 {
         for step in placement.steps { Console.print(describe(step)) }
       }
     }
-    :get(barcode) => {
-      found = store.get(folder, parse_barcode(as_typed(barcode)))
-      Console.print((found else return report_missing(barcode)).line())
-    }
+    :get(barcode) => return get(folder, barcode)
     :delete(barcode) => {
       was_there = store.delete(folder, parse_barcode(as_typed(barcode)))
       if not was_there { return report_missing(barcode) }

@@ -3,8 +3,10 @@
 // Writers take turns by a lock on the folder. They lock the table's file only while they change its
 // pages, and readers share that lock, so that a record can't move past a lookup.
 import io
+import ./blocks { block_bytes }
 import ./cuckoo
 import ./draft { Draft, table_path }
+import ./file_model { is_lookup_read, spare_start }
 import ./layout { Layout }
 import ./pages { Pages, Step }
 import ./record { Barcode, Record }
@@ -34,6 +36,15 @@ fn open_to_read(folder: Path) -> TableFile {
 }
 
 pub fn get(folder: Path, barcode: Barcode) -> Record? {
+  // Of the file, it reads the header, the barcode's two pages and the reserve, each at most once.
+  // It only reads the spare in place of one of those pages that isn't whole.
+  claim never uses files except [io.open, io.File.lock, io.File.size, io.File.read_exact]
+  claim before io.File.read_exact(_, offset, size) {
+    size == block_bytes and is_lookup_read(barcode, offset)
+  }
+
+  claim io.File.read_exact.calls.size - io.File.read_exact(at: spare_start).calls.size <= 4
+
   table = open_to_read(folder)
   with Pages = table { cuckoo.lookup(table.layout, barcode) }
 }
