@@ -6,9 +6,10 @@ import io
 import ./blocks { block_bytes }
 import ./cuckoo
 import ./draft { Draft, table_path }
-import ./file_model { is_lookup_read, spare_start }
+import ./file_model { Saved, is_lookup_read, spare_start }
 import ./layout { Layout }
-import ./pages { Pages, Step }
+import ./model { says }
+import ./pages { Damage, Pages, Step }
 import ./record { Barcode, Record }
 import ./survey { Survey }
 import ./table_file { TableFile }
@@ -44,6 +45,20 @@ pub fn get(folder: Path, barcode: Barcode) -> Record? {
   }
 
   claim io.File.read_exact.calls.size - io.File.read_exact(at: spare_start).calls.size <= 4
+
+  // It gives the answer of the table that the file holds, even if some of the file is damaged.
+  claim every saved: Saved {
+    if succeeds and io.holds(table_path(folder).display(), saved.contents) and saved.is_valid() {
+      says(saved.layout, saved.table, barcode, result)
+    }
+  }
+
+  // It doesn't report damage that isn't there.
+  claim every saved: Saved {
+    if io.holds(table_path(folder).display(), saved.contents) and saved.is_whole() {
+      never fails Damage(_)
+    }
+  }
 
   table = open_to_read(folder)
   with Pages = table { cuckoo.lookup(table.layout, barcode) }

@@ -4,6 +4,7 @@
 // torn always has a whole copy there, and since there's one spare, pages are written one at a time.
 import io
 import ./blocks { block_bytes, decode_header, decode_page, encode_header, encode_page }
+import ./file_model { page_in, page_start }
 import ./layout { Layout }
 import ./pages { Damage, Page, Pages, Step }
 
@@ -43,6 +44,16 @@ fn TableFile.copy_at(self, offset: Int, number: Size) -> Page? {
 }
 
 pub fn TableFile.page(self, number: Size) -> Page {
+  claim every contents: List<u8> {
+    if succeeds and io.holds(@file.name, contents) { page_in(@layout, contents, number) == result }
+  }
+
+  claim every contents: List<u8> {
+    if fails Damage(_) and io.holds(@file.name, contents) {
+      contents.size < page_start(number + 1) or page_in(@layout, contents, number) is none
+    }
+  }
+
   if @copy_at(page_offset(number), number) is some(page) { return page }
   @copy_at(spare_offset, number) else fail Damage.page(number)
 }
