@@ -1,14 +1,20 @@
 // The bytes of a table's header and of its pages. Each takes one block, which begins with the
 // CRC-32C of the rest. Numbers are little-endian, and what isn't used is zero.
+part proofs/encoding
+
 import crc
 import ./layout { Half, Layout, Slots }
 import ./pages { Page }
-import ./record { Record, slot_bytes }
+import ./record { Record, same_bytes_same_record, slot_bytes }
 
 pub const block_bytes = 4096
 pub type Block = [u8; block_bytes]
 
-fn seal(edit block: Block) { block.store_le32(0, crc.crc32c(0, block[4..])) }
+fn seal(edit block: Block) {
+  claim is_sealed(block) and block[4..] == (old block)[4..]
+
+  block.store_le32(0, crc.crc32c(0, block[4..]))
+}
 
 fn is_sealed(block: [u8]) -> Bool {
   block.size == block_bytes and block.load_le32(0) == crc.crc32c(0, block[4..])
@@ -40,15 +46,35 @@ pub fn decode_header(block: [u8]) -> Layout? {
   }
 }
 
+pub proof fn a_header_reads_back(layout: Layout) {
+  claim decode_header(encode_header(layout)) == layout
+}
+
 fn slot_start(index: Size) -> Int { 16 + index * slot_bytes }
+
+spec fn has_records(block: [u8], page: [Record]) -> Bool {
+  every index, record in page { record.is_at(block, 16 + index * slot_bytes) }
+}
+
+spec fn has_page(block: [u8], number: Int, page: [Record]) -> Bool {
+  block.size == block_bytes
+    and block.load_le32(4) == page.size
+    and block.load_le64(8) == number
+    and has_records(block, page)
+}
 
 // After the checksum come the count of records, the page's number and the slots. The number tells
 // which page a spare copy is of, and exposes a block that has landed in the wrong place.
 pub fn encode_page(number: Size, page: [Record]) -> Block {
+  claim is_sealed(result) and has_page(result, number, page)
+
   var block = [u8(0); block_bytes]
   block.store_le32(4, u32(page.size))
   block.store_le64(8, u64(number))
   for index, record in page {
+    invariant has_records(block, page[..index])
+    invariant block.load_le32(4) == page.size and block.load_le64(8) == number
+
     record.write_slot(edit block[slot_start(index)..][..slot_bytes])
   }
 
@@ -58,10 +84,26 @@ pub fn encode_page(number: Size, page: [Record]) -> Block {
 
 // Returns the page and its number, or none if the block isn't a whole page of such a table.
 pub fn decode_page(layout: Layout, block: [u8]) -> (Size, Page)? {
+  claim never panics
+  claim if result is some((number, page)) { is_sealed(block) and has_page(block, number, page) }
+  claim if is_sealed(block) and result is none {
+    number = block.load_le64(8)
+    number > layout.bucket_pages() or block.load_le32(4) > layout.capacity(Int(number))
+  }
+
   if not is_sealed(block) { return none }
   count = Int(block.load_le32(4))
   number = try Size.of(block.load_le64(8))
   if number > layout.bucket_pages() or count > layout.capacity(number) { return none }
   page = List.filled_by(count, index => Record.from_slot(block[slot_start(index)..][..slot_bytes]))
   (number, page)
+}
+
+pub proof fn a_page_reads_back(layout: Layout, number: Size, page: [Record]) {
+  require number <= layout.bucket_pages(), page.size <= layout.capacity(number)
+  claim if encode_page(number, page) returns block {
+    decode_page(layout, block) is some((found, records)) and found == number and records == page
+  }
+
+  if encode_page(number, page) returns block { sealed_page_decodes(layout, block, number, page) }
 }

@@ -54,8 +54,22 @@ pub fn Record.parse(line: [u8]) -> Record {
 
 pub fn Record.line(self) -> Text { "{text(@barcode)} {text(@aisle)} {text(@shelf)}" }
 
+// The record's fields lie one after another in these bytes, from `start` on.
+pub spec fn Record.is_at(self, bytes: [u8], start: Int) -> Bool {
+  0 <= start <= bytes.size - slot_bytes
+    and (every i in 0..barcode_bytes { @barcode[i] == bytes[start + i] })
+    and (every i in 0..label_bytes { @aisle[i] == bytes[start + barcode_bytes + i] })
+    and every i in 0..label_bytes { @shelf[i] == bytes[start + barcode_bytes + label_bytes + i] }
+}
+
+pub proof fn same_bytes_same_record(bytes: [u8], start: Int, a: Record, b: Record) {
+  require a.is_at(bytes, start), b.is_at(bytes, start)
+  claim a == b
+}
+
 pub fn Record.write_slot(self, edit slot: [u8]) {
   require slot.size == slot_bytes
+  claim @is_at(slot, 0)
 
   slot[..barcode_bytes].copy_from(@barcode)
   slot[barcode_bytes..][..label_bytes].copy_from(@aisle)
@@ -70,6 +84,7 @@ fn field_at<n>(slot: [u8], start: Size) -> [u8; n] {
 
 pub fn Record.from_slot(slot: [u8]) -> Record {
   require slot.size == slot_bytes
+  claim result.is_at(slot, 0)
 
   Record {
     barcode: field_at<barcode_bytes>(slot, 0),
