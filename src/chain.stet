@@ -6,7 +6,7 @@ import ./model {
   after_step, avoids_reserve, fits_within, has_chain, is_new, is_safe_plan, is_shortest, is_sound,
   moves_in, page_of, says, was_read_from,
 }
-import ./pages { Page, Pages, Step, has_barcode }
+import ./pages { Page, Step, has_barcode, read_page }
 import ./proofs/steps { absent_everywhere, last_step_commits, moving_is_invisible, page_has }
 import ./record { Barcode, Record }
 
@@ -104,7 +104,7 @@ fn first_opening(layout: Layout, level: [Arrival]) -> List<Step>? {
   }
 
   for arrival in level {
-    page = Pages.read(arrival.number)
+    page = read_page(arrival.number)
 
     // A kill left a copy here, so this move is half made, and only its erasure remains.
     if has_barcode(page, arrival.record.barcode) { return copy arrival.then }
@@ -161,7 +161,7 @@ fn next_level(layout: Layout, level: [Arrival], edit explored: Set<Size>) -> Lis
     spec earlier = next
     spec explored_earlier = explored
     _ = explored.add(arrival.number)
-    page = Pages.read(arrival.number)
+    page = read_page(arrival.number)
     pushed = arrival.push_out_each(layout, page)
     prove every table: List<Page> {
       every new: Record {

@@ -1,5 +1,6 @@
 import random
 import ./fixtures { Memory, item, small_layout }
+import ./pages { Pages }
 
 fn chain(table: Memory, record: Record) -> List<Step>? {
   with Pages = table { find_chain(table.layout, record) }

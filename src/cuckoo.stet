@@ -8,7 +8,7 @@ import ./model {
   after_step, avoids_reserve, has_chain, is_new, is_safe_plan, is_shortest, is_sound, page_of, says,
   was_read_from,
 }
-import ./pages { Damage, Page, Pages, Step, find, has_barcode }
+import ./pages { Damage, Page, Pages, Step, find, has_barcode, read_page }
 import ./proofs/steps { absent_everywhere, last_step_commits, moving_is_invisible }
 import ./record { Barcode, Record }
 
@@ -25,9 +25,9 @@ pub fn lookup(layout: Layout, barcode: Barcode) -> Record? {
   }
 
   (first, second) = layout.homes(barcode)
-  if find(Pages.read(first), barcode) is some(record) { return record }
-  if find(Pages.read(second), barcode) is some(record) { return record }
-  find(Pages.read(reserve), barcode)
+  if find(read_page(first), barcode) is some(record) { return record }
+  if find(read_page(second), barcode) is some(record) { return record }
+  find(read_page(reserve), barcode)
 }
 
 // What's on the three pages where a barcode may be.
@@ -39,7 +39,7 @@ fn Candidates.read(layout: Layout, barcode: Barcode) -> Candidates {
   }
 
   (first, second) = layout.homes(barcode)
-  Candidates { first: Pages.read(first), second: Pages.read(second), waiting: Pages.read(reserve) }
+  Candidates { first: read_page(first), second: read_page(second), waiting: read_page(reserve) }
 }
 
 spec fn Candidates.are_of(self, layout: Layout, table: [Page], barcode: Barcode) -> Bool {

@@ -1,11 +1,11 @@
 // The terms in which the engine's claims are stated. A table here is the list of all its pages.
 import ./layout { Layout, reserve }
-import ./pages { Page, Pages, Step }
+import ./pages { Page, Step, read_page }
 import ./record { Barcode, Record }
 
 // Every page that has been read was this table's. The store's locks see to it that there is one.
 pub spec fn was_read_from(table: [Page]) -> Bool {
-  every Pages.read(number) returned page { page == page_of(table, number) }
+  every read_page(number) returned page { page == page_of(table, number) }
 }
 
 pub spec fn page_of(table: [Page], number: Int) -> [Record] {
@@ -89,13 +89,31 @@ pub spec fn commits(
   barcode: Barcode,
   entry: Record?,
 ) -> Bool {
-  next = after_step(table, step)
-  step.number < table.size
-    and is_sound(layout, next)
-    and says(layout, next, barcode, entry)
-    and every record: Record {
-      record.barcode == barcode or stores(layout, next, record) == stores(layout, table, record)
-    }
+  step.number < table.size and is_update(layout, table, after_step(table, step), barcode, entry)
+}
+
+pub spec fn has_same_records(
+  layout: Layout,
+  table: [Page],
+  other_layout: Layout,
+  other: [Page],
+) -> Bool {
+  every record: Record {
+    stores(other_layout, other, record) == stores(layout, table, record)
+  }
+}
+
+// `next` is sound, and differs from `table` only in that the barcode has this entry.
+pub spec fn is_update(
+  layout: Layout,
+  table: [Page],
+  next: [Page],
+  barcode: Barcode,
+  entry: Record?,
+) -> Bool {
+  is_sound(layout, next) and says(layout, next, barcode, entry) and every record: Record {
+    record.barcode == barcode or stores(layout, next, record) == stores(layout, table, record)
+  }
 }
 
 // The table is sound, and doesn't have the record's barcode yet.

@@ -16,6 +16,10 @@ pub port Pages {
   read(number: Size) readonly -> Page fails io.Error | Damage
 }
 
+// The engine reads through this, so that its claims have a function's calls to speak of. A caller
+// that provides the port itself couldn't use a claim about the port's.
+pub fn read_page(number: Size) -> Page { Pages.read(number) }
+
 pub fn find(page: [Record], barcode: Barcode) -> Record? {
   page.first_where(record => record.barcode == barcode)
 }
