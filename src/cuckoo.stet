@@ -5,8 +5,8 @@
 import ./chain { find_chain }
 import ./layout { Layout, reserve }
 import ./model {
-  after_step, avoids_reserve, has_chain, is_new, is_safe_plan, is_shortest, is_sound, page_of, says,
-  was_read_from,
+  after_step, avoids_reserve, has_chain, is_new, is_safe_plan, is_shortest, is_sound, is_split,
+  page_of, says, was_read_from,
 }
 import ./pages { Damage, Page, Pages, Step, find, has_barcode, read_page }
 import ./proofs/steps { absent_everywhere, last_step_commits, moving_is_invisible }
@@ -169,16 +169,7 @@ pub fn plan_put(layout: Layout, record: Record) -> List<Step>? {
 
 // Shares a bucket page's records between the two pages that it becomes in the `larger` table.
 pub fn split(larger: Layout, number: Size, page: [Record]) -> (Page, Page) {
-  // No record is lost or made up, and each lands where a lookup will search for it.
-  claim if succeeds {
-    result.0.size + result.1.size == page.size
-      and (every record: Record {
-        page.has(record) == (result.0.has(record) or result.1.has(record))
-      })
-      and (every record in result.0 { larger.is_home(record.barcode, 2 * number - 1) })
-      and every record in result.1 { larger.is_home(record.barcode, 2 * number) }
-  }
-
+  claim if succeeds { is_split(larger, number, page, result.0, result.1) }
   claim if fails {
     any record in page {
       not larger.is_home(record.barcode, 2 * number - 1)

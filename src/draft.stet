@@ -3,8 +3,11 @@
 import io
 import ./cuckoo
 import ./layout { Layout, reserve }
-import ./model { has_same_records, is_safe_plan, is_sound, is_update, page_of, was_read_from }
+import ./model {
+  has_same_records, is_in_bucket, stores, is_safe_plan, is_sound, is_update, page_of, was_read_from,
+}
 import ./pages { Page, Pages, Step, read_page }
+import ./proofs/growth { are_split, can_add, splitting_keeps_records }
 import ./record { Record }
 import ./table_file { TableFile }
 
@@ -66,6 +69,13 @@ pub fn Draft.empty(folder: Path, layout: Layout) -> Draft {
   draft
 }
 
+fn source_page(source: TableFile, number: Size) -> Page { source.page(number) }
+
+// Every page that has been read from the source was this table's.
+spec fn source_holds(table: [Page]) -> Bool {
+  every source_page(_, number) returned page { page == page_of(table, number) }
+}
+
 pub fn Draft.copy_of(folder: Path, source: TableFile) -> Draft {
   var draft = begin(folder, source.layout)
   for number in 0..=source.layout.bucket_pages() { draft.write(number, source.page(number)) }
@@ -75,20 +85,79 @@ pub fn Draft.copy_of(folder: Path, source: TableFile) -> Draft {
 // A table with the records of `source` on twice as many pages. It holds one page in memory at a
 // time. The records that were waiting in the reserve are placed afresh.
 pub fn Draft.doubled(folder: Path, source: TableFile) -> Draft {
+  claim never uses files except [begin, source_page, Draft.page, Draft.write]
+  claim before source_page(from, _) { from.file.name == source.file.name }
+  claim if succeeds { source.layout.doubled() == result.table.layout }
+  claim every table: List<Page> {
+    if succeeds and source_holds(table) and drafts_read_back() and is_sound(source.layout, table) {
+      result.is_sound()
+        and has_same_records(source.layout, table, result.table.layout, result.pages)
+    }
+  }
+
   larger = source.layout.doubled() else fail source.file.error(:too_large)
   var draft = begin(folder, larger)
-  draft.write(reserve, [])
-  for number in 1..=source.layout.bucket_pages() {
-    (low, high) = cuckoo.split(larger, number, source.page(number))
-    draft.write(2 * number - 1, low)
-    draft.write(2 * number, high)
-  }
-
-  for record in source.page(reserve) {
-    if not draft.try_put(record) { panic("the new reserve has room for all of the old one") }
-  }
-
+  draft.write_split(source)
+  draft.place_afresh(source_page(source, reserve))
   draft
+}
+
+// Writes an empty reserve, and two pages for each bucket page of the source.
+fn Draft.write_split(edit self, source: TableFile) {
+  proved require source.layout.doubled() == @table.layout and @pages.size == 0
+  claim @table.layout == old @table.layout
+  claim every table: List<Page> {
+    if succeeds and source_holds(table) and is_sound(source.layout, table) {
+      @is_sound() and page_of(@pages, reserve).size == 0 and every record: Record {
+        stores(@table.layout, @pages, record) == is_in_bucket(source.layout, table, record)
+      }
+    }
+  }
+
+  @write(reserve, [])
+  for number in 1..source.layout.bucket_pages() + 1 {
+    invariant @table.layout == old @table.layout and @pages.size == 2 * number - 1
+    invariant page_of(@pages, reserve).size == 0
+    invariant every table: List<Page> {
+      if source_holds(table) { are_split(@table.layout, table, @pages, number - 1) }
+    }
+
+    (low, high) = cuckoo.split(@table.layout, number, source_page(source, number))
+    @write(2 * number - 1, low)
+    @write(2 * number, high)
+  }
+
+  prove every table: List<Page> {
+    if source_holds(table) and is_sound(source.layout, table) {
+      @is_sound() and every record: Record {
+        stores(@table.layout, @pages, record) == is_in_bucket(source.layout, table, record)
+      }
+    }
+  } by {
+    splitting_keeps_records(source.layout, table, @table.layout, @pages)
+  }
+}
+
+fn Draft.place_afresh(edit self, waiting: [Record]) {
+  claim @table.layout == old @table.layout
+  claim if succeeds and drafts_read_back() and can_add(@table.layout, old @pages, waiting) {
+    @is_sound() and every record: Record {
+      stores(@table.layout, @pages, record)
+        == (stores(@table.layout, old @pages, record) or waiting.has(record))
+    }
+  }
+
+  for done, record in waiting {
+    invariant @table.layout == old @table.layout
+    invariant if drafts_read_back() and can_add(@table.layout, old @pages, waiting) {
+      @is_sound() and every other: Record {
+        stores(@table.layout, @pages, other)
+          == (stores(@table.layout, old @pages, other) or waiting[..done].has(other))
+      }
+    }
+
+    if not @try_put(record) { panic("the new reserve has room for all of the old one") }
+  }
 }
 
 fn Draft.plan_put(self, record: Record) -> List<Step>? {

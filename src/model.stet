@@ -157,3 +157,18 @@ pub spec fn is_shortest(layout: Layout, table: [Page], record: Record, steps: [S
 pub spec fn avoids_reserve(steps: [Step]) -> Bool {
   every step in steps { step.number != reserve }
 }
+
+// Page `number` has become `low` and `high` in the larger table. No record is lost or made up, and
+// each is where a lookup will search for it.
+pub spec fn is_split(
+  larger: Layout,
+  number: Int,
+  page: [Record],
+  low: [Record],
+  high: [Record],
+) -> Bool {
+  low.size + high.size == page.size
+    and (every record: Record { page.has(record) == (low.has(record) or high.has(record)) })
+    and (every record in low { larger.is_home(record.barcode, 2 * number - 1) })
+    and every record in high { larger.is_home(record.barcode, 2 * number) }
+}

@@ -1,0 +1,76 @@
+// Why splitting every bucket page gives a sound table with the same records.
+import ../layout { Layout, doubling_splits_homes, reserve }
+import ../model { fits_page, is_in_bucket, is_sound, is_split, page_of, stores }
+import ../pages { Page }
+import ../record { Record }
+
+// The first `count` bucket pages of `table` have each become two pages of `grown`.
+pub spec fn are_split(larger: Layout, table: [Page], grown: [Page], count: Int) -> Bool {
+  every number in 1..=count {
+    is_split(
+      larger,
+      number,
+      page_of(table, number),
+      page_of(grown, 2 * number - 1),
+      page_of(grown, 2 * number),
+    )
+  }
+}
+
+pub proof fn splitting_keeps_records(layout: Layout, table: [Page], larger: Layout, grown: [Page]) {
+  require layout.doubled() == larger, is_sound(layout, table)
+  require grown.size == larger.bucket_pages() + 1, page_of(grown, reserve).size == 0
+  require are_split(larger, table, grown, layout.bucket_pages())
+  claim every record: Record {
+    stores(larger, grown, record) == is_in_bucket(layout, table, record)
+  }
+
+  claim is_sound(larger, grown)
+
+  prove every number in 0..grown.size { fits_page(larger, number, page_of(grown, number)) } by {
+    if number > 0 {
+      parent = (number + 1) / 2
+      prove is_split(
+        larger,
+        parent,
+        page_of(table, parent),
+        page_of(grown, 2 * parent - 1),
+        page_of(grown, 2 * parent),
+      )
+      prove fits_page(layout, parent, page_of(table, parent))
+    }
+  }
+
+  prove every record: Record {
+    stores(larger, grown, record) == is_in_bucket(layout, table, record)
+  } by {
+    (first, second) = layout.homes(record.barcode)
+    doubling_splits_homes(layout, larger, record.barcode, first)
+    doubling_splits_homes(layout, larger, record.barcode, second)
+    prove is_split(
+      larger,
+      first,
+      page_of(table, first),
+      page_of(grown, 2 * first - 1),
+      page_of(grown, 2 * first),
+    )
+    prove is_split(
+      larger,
+      second,
+      page_of(table, second),
+      page_of(grown, 2 * second - 1),
+      page_of(grown, 2 * second),
+    )
+  }
+}
+
+// The table is sound, and no two records that it has or that are waiting disagree.
+pub spec fn can_add(layout: Layout, table: [Page], waiting: [Record]) -> Bool {
+  is_sound(layout, table) and every record in waiting {
+    every other: Record {
+      if other.barcode == record.barcode and (stores(layout, table, other) or waiting.has(other)) {
+        other == record
+      }
+    }
+  }
+}
