@@ -145,6 +145,13 @@ pub fn plan_put(layout: Layout, record: Record) -> List<Step>? {
     }
   }
 
+  // At most one record joins the reserve.
+  claim every table: List<Page> {
+    if succeeds and was_read_from(table) and result is some(steps) {
+      steps.count(step => step.number == reserve) <= 1
+    }
+  }
+
   // A barcode that the table has can always be updated.
   claim every table: List<Page> {
     if succeeds and was_read_from(table) and is_sound(layout, table) and result is none {

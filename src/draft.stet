@@ -7,7 +7,7 @@ import ./model {
   has_same_records, is_in_bucket, stores, is_safe_plan, is_sound, is_update, page_of, was_read_from,
 }
 import ./pages { Page, Pages, Step, read_page }
-import ./proofs/growth { are_split, can_add, splitting_keeps_records }
+import ./proofs/growth { are_split, can_add, halves_are_homes, splitting_keeps_records }
 import ./record { Record }
 import ./table_file { TableFile }
 
@@ -95,6 +95,17 @@ pub fn Draft.doubled(folder: Path, source: TableFile) -> Draft {
     }
   }
 
+  // It never takes a sound table for a damaged one, and never runs out of room.
+  claim every table: List<Page> {
+    if source_holds(table) and is_sound(source.layout, table) { cuckoo.split never failed }
+  }
+
+  claim before out_of_room() {
+    every table: List<Page> {
+      not (source_holds(table) and drafts_read_back() and is_sound(source.layout, table))
+    }
+  }
+
   larger = source.layout.doubled() else fail source.file.error(:too_large)
   var draft = begin(folder, larger)
   draft.write_split(source)
@@ -114,6 +125,10 @@ fn Draft.write_split(edit self, source: TableFile) {
     }
   }
 
+  claim every table: List<Page> {
+    if source_holds(table) and is_sound(source.layout, table) { cuckoo.split never failed }
+  }
+
   @write(reserve, [])
   for number in 1..source.layout.bucket_pages() + 1 {
     invariant @table.layout == old @table.layout and @pages.size == 2 * number - 1
@@ -122,6 +137,7 @@ fn Draft.write_split(edit self, source: TableFile) {
       if source_holds(table) { are_split(@table.layout, table, @pages, number - 1) }
     }
 
+    proof halves_are_homes(source.layout, @table.layout, number)
     (low, high) = cuckoo.split(@table.layout, number, source_page(source, number))
     @write(2 * number - 1, low)
     @write(2 * number, high)
@@ -147,18 +163,26 @@ fn Draft.place_afresh(edit self, waiting: [Record]) {
     }
   }
 
+  claim before out_of_room() {
+    not (drafts_read_back() and can_add((old @table).layout, old @pages, waiting))
+  }
+
   for done, record in waiting {
     invariant @table.layout == old @table.layout
     invariant if drafts_read_back() and can_add(@table.layout, old @pages, waiting) {
-      @is_sound() and every other: Record {
-        stores(@table.layout, @pages, other)
-          == (stores(@table.layout, old @pages, other) or waiting[..done].has(other))
-      }
+      @is_sound()
+        and page_of(@pages, reserve).size <= page_of(old @pages, reserve).size + done
+        and every other: Record {
+          stores(@table.layout, @pages, other)
+            == (stores(@table.layout, old @pages, other) or waiting[..done].has(other))
+        }
     }
 
-    if not @try_put(record) { panic("the new reserve has room for all of the old one") }
+    if not @try_put(record) { out_of_room() }
   }
 }
+
+fn out_of_room() -> never { panic("the new reserve has room for all of the old one") }
 
 fn Draft.plan_put(self, record: Record) -> List<Step>? {
   // If drafts read back, the plan was made from the pages that have been written.
@@ -177,6 +201,15 @@ fn Draft.try_put(edit self, record: Record) -> Bool {
     is_update(@table.layout, old @pages, @pages, record.barcode, record)
   }
 
+  claim if succeeds and drafts_read_back() and (old self).is_sound() {
+    waiting = page_of(old @pages, reserve).size
+    if result {
+      page_of(@pages, reserve).size <= waiting + 1
+    } else {
+      waiting == @table.layout.reserve_slots
+    }
+  }
+
   steps = @plan_put(record) else return false
   spec start = @pages
   for done, step in steps {
@@ -189,6 +222,11 @@ fn Draft.try_put(edit self, record: Record) -> Bool {
           has_same_records(@table.layout, start, @table.layout, @pages)
             and is_safe_plan(@table.layout, @pages, steps[done..], record.barcode, record)
         }
+    }
+
+    invariant if drafts_read_back() and is_sound(@table.layout, start) {
+      page_of(@pages, reserve).size
+        <= page_of(start, reserve).size + steps[..done].count(earlier => earlier.number == reserve)
     }
 
     @write(step.number, step.applied_to(@page(step.number)))

@@ -17,6 +17,17 @@ pub spec fn are_split(larger: Layout, table: [Page], grown: [Page], count: Int) 
   }
 }
 
+pub proof fn halves_are_homes(layout: Layout, larger: Layout, number: Size) {
+  require layout.doubled() == larger
+  claim every record: Record {
+    if layout.is_home(record.barcode, number) {
+      larger.is_home(record.barcode, 2 * number - 1) or larger.is_home(record.barcode, 2 * number)
+    }
+  } by {
+    doubling_splits_homes(layout, larger, record.barcode, number)
+  }
+}
+
 pub proof fn splitting_keeps_records(layout: Layout, table: [Page], larger: Layout, grown: [Page]) {
   require layout.doubled() == larger, is_sound(layout, table)
   require grown.size == larger.bucket_pages() + 1, page_of(grown, reserve).size == 0
@@ -64,13 +75,17 @@ pub proof fn splitting_keeps_records(layout: Layout, table: [Page], larger: Layo
   }
 }
 
-// The table is sound, and no two records that it has or that are waiting disagree.
+// The table is sound, its reserve has room for all that are waiting, and none of those disagrees
+// with another or with the table.
 pub spec fn can_add(layout: Layout, table: [Page], waiting: [Record]) -> Bool {
-  is_sound(layout, table) and every record in waiting {
-    every other: Record {
-      if other.barcode == record.barcode and (stores(layout, table, other) or waiting.has(other)) {
-        other == record
+  is_sound(layout, table)
+    and page_of(table, reserve).size + waiting.size <= layout.reserve_slots
+    and every record in waiting {
+      every other: Record {
+        if other.barcode == record.barcode
+            and (stores(layout, table, other) or waiting.has(other)) {
+          other == record
+        }
       }
     }
-  }
 }
