@@ -77,8 +77,27 @@ spec fn source_holds(table: [Page]) -> Bool {
 }
 
 pub fn Draft.copy_of(folder: Path, source: TableFile) -> Draft {
+  claim before source_page(from, _) { from.file.name == source.file.name }
+  claim every table: List<Page> {
+    if succeeds and source_holds(table) and is_sound(source.layout, table) {
+      result.table.layout == source.layout and result.pages == table
+    }
+  }
+
+  claim if succeeds { source_page never failed }
+
   var draft = begin(folder, source.layout)
-  for number in 0..=source.layout.bucket_pages() { draft.write(number, source.page(number)) }
+  for number in 0..=source.layout.bucket_pages() {
+    invariant draft.table.layout == source.layout and draft.pages.size == number
+    invariant every table: List<Page> {
+      if source_holds(table) {
+        every done, page in draft.pages { page == page_of(table, done) }
+      }
+    }
+
+    draft.write(number, source_page(source, number))
+  }
+
   draft
 }
 
@@ -87,7 +106,11 @@ pub fn Draft.copy_of(folder: Path, source: TableFile) -> Draft {
 pub fn Draft.doubled(folder: Path, source: TableFile) -> Draft {
   claim never uses files except [begin, source_page, Draft.page, Draft.write]
   claim before source_page(from, _) { from.file.name == source.file.name }
-  claim if succeeds { source.layout.doubled() == result.table.layout }
+  claim if succeeds {
+    result.table.layout == Layout { ..source.layout, half: 2 * source.layout.half }
+  }
+
+  claim if succeeds { source_page never failed }
   claim every table: List<Page> {
     if succeeds and source_holds(table) and drafts_read_back() and is_sound(source.layout, table) {
       result.is_sound()

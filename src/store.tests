@@ -1,3 +1,4 @@
+import random
 import system { FakeDisk }
 import ./fixtures { item, small_layout }
 
@@ -23,4 +24,56 @@ test "a lookup reads the header and three pages of the disk, and the spare for o
 
   io.open_to_write("db/table").write_at((2 + first) * 4096, "torn")
   expect blocks_read(1, item(1)) == [0, 2 + first, 1]
+}
+
+test "growth and load keep every record of a full reserve" {
+  create("db", Layout { half: 1, slots: 1, reserve_slots: 51, max_moves: 3, seed: 1 })
+  for n in 0..53 { _ = put("db", item(n)) }
+  before = check("db")
+  expect before.waiting == 51
+
+  if each(true, false) {
+    grow("db")
+    expect check("db").layout == Layout { ..before.layout, half: 2 }
+  } else {
+    load("db", () => none)
+  }
+
+  expect check("db").records == before.records
+  for n in 0..53 { expect get("db", item(n).barcode) == item(n) }
+}
+
+const barcodes = 16
+
+test "a store agrees with a map through puts, deletes, loads, growth and power cuts" (seed: u64) {
+  var rng = random.new(seed), model = Map<Int, Record>()
+  create("db", small_layout(1, rng.between(1, 2), u8(rng.below(3)), seed))
+  for shelf in 0..20 {
+    n = rng.below(barcodes)
+    match rng.below(10) {
+      0 => grow("db")
+      1 | 2 => expect delete("db", item(n).barcode) == (model.swap_remove(n) is not none)
+      3 | 4 => {
+        var lines = 0
+        load("db", () => {
+          lines += 1
+          if lines > 4 { return none }
+          next = rng.below(barcodes)
+          model[next] = item(next, 100 * lines + shelf)
+          some(model[next])
+        })
+      }
+      else => {
+        model[n] = item(n, shelf)
+        _ = put("db", model[n])
+      }
+    }
+
+    Disk.restart(0)
+    found = check("db")
+    expect found.damage.is_empty() and found.duplicates == 0
+    expect found.records == model.values().sorted_by(record => record.barcode[..])
+  }
+
+  for n in 0..barcodes { expect get("db", item(n).barcode) == model.get(n) }
 }
