@@ -44,4 +44,8 @@ test "the format and the hash stay as they are" {
   expect codec.hex(page[4..16]) == "02000000" + "0700000000000000"
   expect (page[16], page[96], page[144], page[160]) == ('1', '2', 'A', '9')
   expect layout.homes(item(1).barcode) == (475, 1692)
+
+  // These come from another implementation of CRC-32C, and so pin every other byte too.
+  expect encode_header(layout).load_le32(0) == 0x4686c41d
+  expect page.load_le32(0) == 0x05442847
 }

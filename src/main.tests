@@ -56,6 +56,22 @@ test "a table is never created over another, and no other command creates one" {
   })
 }
 
+test "a table has the sizes and the search limit that were asked for, even after it grows" {
+  with_table("--pages 6 --slots 3 --reserve 5 --max-moves 255", () => {
+    _ = ok("grow")
+    expect ok("check")
+      == "records: 0\nduplicates: 0\npages: 12 of 3 slots\nreserve: 0 of 5\nmax moves: 255\n"
+  })
+}
+
+test "each table gets its own seed, unless one is given" {
+  (option, is_same) = each(("", false), ("--seed 5", true))
+  with_table(option, () => {
+    expect run_command("other create {option}").exit_code == 0
+    expect (read_file_bytes("db/table") == read_file_bytes("other/table")) == is_same
+  })
+}
+
 test "bad words and options are refused" {
   with_table("", () => {
     expect run_command("db put a '1 2' 3")
@@ -73,6 +89,19 @@ test "damage isn't mistaken for a missing barcode" {
     expect run_command("db put a 2 2") == refusal(4, "page 1 is damaged")
     flip_byte(20)
     expect run_command("db get b") == refusal(4, "the header is damaged, or the file isn't a table")
+  })
+}
+
+test "no writer passes over a damaged page that it needs, or changes the table" {
+  with_table("--pages 2 --slots 1", () => {
+    // The last write is to page 2, so the spare can't repair the others.
+    _ = ok("put a 1 A") + ok("put b 2 B") + ok("put c 3 C") + ok("put b 4 D")
+    (block, name) = each((2, "reserve"), (3, "page 1"))
+    flip_byte(block * 4096 + 16)
+    before = read_file_bytes("db/table")
+    command = each("put a 9 Z", "put new 9 Z", "delete a", "delete c", "load", "grow")
+    expect run_command("db {command}") == refusal(4, "{name} is damaged")
+    expect read_file_bytes("db/table") == before and read_file_bytes("db/table.draft") is none
   })
 }
 
