@@ -79,3 +79,13 @@ spec fn was_last_page_broken(layout: Layout) -> Bool {
     and offset > spare_start
     and not (decode_page(layout, block) is some((number, _)) and page_start(number) == offset)
 }
+
+pub spec fn are_writes_synced() -> Bool {
+  after io.File.write_at returned _ { io.File.sync returned _ }
+}
+
+pub spec fn was_spare_just_written(block: [u8]) -> Bool {
+  last io.File.write_at(_, offset, written) returned _
+    and offset == spare_start
+    and written == block
+}

@@ -4,7 +4,7 @@
 // torn always has a whole copy there, and since there's one spare, pages are written one at a time.
 import io
 import ./blocks { block_bytes, decode_header, decode_page, encode_header, encode_page }
-import ./file_model { page_in, page_start }
+import ./file_model { are_writes_synced, page_in, page_start, spare_start, was_spare_just_written }
 import ./layout { Layout }
 import ./pages { Damage, Page, Pages, Step }
 
@@ -87,6 +87,14 @@ fn TableFile.clear_spare(self) { @write_synced(spare_offset, blank_block) }
 
 // Makes each step durable before the next begins.
 pub fn TableFile.run(self, steps: [Step]) {
+  // One write is unsynced at a time, and a page is only overwritten once the spare has its block.
+  claim never uses files except [files.read, io.File.write_at, io.File.sync]
+  claim before io.File.write_at(_, offset, block) {
+    are_writes_synced() and (offset == spare_start or was_spare_just_written(block))
+  }
+
+  claim if succeeds { are_writes_synced() and io.File.write_at never failed }
+
   for step in steps {
     before = @page(step.number)
     after = step.applied_to(before)
