@@ -133,6 +133,14 @@ test "two commands at once act as if one ran after the other" {
   )
 }
 
+test "of two creates at once, one makes the table and the other is refused" {
+  scenarios.run(main.main, autostart: false, () => {
+    check_concurrent("db create --pages 2 --seed 1", "db create --pages 4 --seed 2", reads: [
+      "db check",
+    ])
+  })
+}
+
 test "three writers and a scanner share a table that has to grow" {
   with_crowded_table(() => {
     answers = simulate(only: [], () => tasks.map_index(4, i => {

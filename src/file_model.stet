@@ -89,3 +89,11 @@ pub spec fn was_spare_just_written(block: [u8]) -> Bool {
     and offset == spare_start
     and written == block
 }
+
+// The latest lock was an exclusive one on the table's file, and hasn't been released.
+pub spec fn are_readers_locked_out(table: TableFile) -> Bool {
+  (last io.File.lock(file, _, is_shared) returned _
+      and file.name == table.file.name
+      and not is_shared)
+    and after io.File.unlock returned _ { io.File.lock returned _ }
+}

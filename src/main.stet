@@ -2,11 +2,18 @@
 import cli
 import io
 import system
+import ./draft { Draft }
+import ./file_model { are_readers_locked_out }
 import ./layout { Layout, Slots, max_half, max_slots, reserve }
 import ./pages { Damage, Step }
 import ./record { Invalid, Record, parse_barcode }
 import ./store
 import ./survey { Survey }
+import ./table_file { TableFile }
+
+// Outside a draft, no command writes a block unless it has locked the readers out.
+claim never uses io.File.write_at except [TableFile.write_synced, draft.begin, Draft.write]
+claim before TableFile.write_synced(table, _, _) { are_readers_locked_out(table) }
 
 // Keeps the aisle and shelf of each barcode, in a cuckoo hash file in the folder DIR.
 data Options { folder: cli.File, command: Command }

@@ -237,6 +237,31 @@ test "load adds to the table, grows it, and lets a later line win" {
   })
 }
 
+test "lookups carry on during a load, and writers wait for it" {
+  with_table("", () => {
+    _ = ok("put a 1 A")
+    loader = start_command("db load")
+    loader.type_text("a 2 B\nb 3 C\n")
+    expect becomes_true(1s, () => read_file_bytes("db/table.draft") is not none)
+    writer = start_command("db put b 4 D")
+    reader = start_command("db get a")
+    expect reader.wait_for_exit(1s) == 0 and reader.stdout() == "a 1 A\n"
+    expect writer.wait_for_exit(1s) is none
+
+    loader.close_input()
+    expect loader.wait_for_exit(1s) == 0 and writer.wait_for_exit(1s) == 0
+    expect ok("list") == "a 2 B\nb 4 D\n"
+  })
+}
+
+test "the next writer removes a draft that a kill left" {
+  with_table("", () => {
+    write_file("db/table.draft", "unfinished")
+    _ = ok("put a 1 A")
+    expect read_file_bytes("db/table.draft") is none
+  })
+}
+
 test "one bad line stops a whole load" {
   with_table("", () => {
     expect run_command("db load", input: "a 1 1\n\nb 2\n")

@@ -46,6 +46,9 @@ pub fn get(folder: Path, barcode: Barcode) -> Record? {
 
   claim io.File.read_exact.calls.size - io.File.read_exact(at: spare_start).calls.size <= 4
 
+  // It reads nothing until it has the lock.
+  claim before io.File.read_exact(_, _, _) { io.File.lock returned _ }
+
   // It gives the answer of the table that the file holds, even if some of the file is damaged.
   claim every saved: Saved {
     if succeeds and io.holds(table_path(folder).display(), saved.contents) and saved.is_valid() {
