@@ -1,11 +1,9 @@
 // The bytes of a table's header and of its pages. Each takes one block, which begins with the
 // CRC-32C of the rest. Numbers are little-endian, and what isn't used is zero.
-part proofs/encoding
-
 import crc
 import ./layout { Half, Layout, Slots }
 import ./pages { Page }
-import ./record { Record, same_bytes_same_record, slot_bytes }
+import ./record { Record, slot_bytes }
 
 pub const block_bytes = 4096
 pub type Block = [u8; block_bytes]
@@ -104,6 +102,4 @@ pub proof fn a_page_reads_back(layout: Layout, number: Size, page: [Record]) {
   claim if encode_page(number, page) returns block {
     decode_page(layout, block) is some((found, records)) and found == number and records == page
   }
-
-  if encode_page(number, page) returns block { sealed_page_decodes(layout, block, number, page) }
 }

@@ -4,7 +4,7 @@ import io
 import ./cuckoo
 import ./layout { Layout, reserve }
 import ./model {
-  has_same_records, is_in_bucket, stores, is_safe_plan, is_sound, is_update, page_of, was_read_from,
+  has_same_records, is_in_bucket, is_safe_plan, is_sound, is_update, page_of, stores,
 }
 import ./pages { Page, Pages, Step, read_page }
 import ./proofs/growth { are_split, can_add, halves_are_homes, splitting_keeps_records }
@@ -69,6 +69,7 @@ pub fn Draft.empty(folder: Path, layout: Layout) -> Draft {
   draft
 }
 
+// Reads of the table that a draft is made from go through this, so that claims can tell them apart.
 fn source_page(source: TableFile, number: Size) -> Page { source.page(number) }
 
 // Every page that has been read from the source was this table's.
@@ -77,6 +78,7 @@ spec fn source_holds(table: [Page]) -> Bool {
 }
 
 pub fn Draft.copy_of(folder: Path, source: TableFile) -> Draft {
+  claim never uses files except [begin, source_page, Draft.write]
   claim before source_page(from, _) { from.file.name == source.file.name }
   claim every table: List<Page> {
     if succeeds and source_holds(table) and is_sound(source.layout, table) {
@@ -236,7 +238,6 @@ fn Draft.try_put(edit self, record: Record) -> Bool {
   steps = @plan_put(record) else return false
   spec start = @pages
   for done, step in steps {
-    invariant @table.layout == old @table.layout
     invariant if drafts_read_back() and is_sound(@table.layout, start) {
       is_sound(@table.layout, @pages)
         and if done == steps.size and done > 0 {

@@ -62,11 +62,6 @@ pub spec fn Record.is_at(self, bytes: [u8], start: Int) -> Bool {
     and every i in 0..label_bytes { @shelf[i] == bytes[start + barcode_bytes + label_bytes + i] }
 }
 
-pub proof fn same_bytes_same_record(bytes: [u8], start: Int, a: Record, b: Record) {
-  require a.is_at(bytes, start), b.is_at(bytes, start)
-  claim a == b
-}
-
 pub fn Record.write_slot(self, edit slot: [u8]) {
   require slot.size == slot_bytes
   claim @is_at(slot, 0)

@@ -1,6 +1,6 @@
 // Why splitting every bucket page gives a sound table with the same records.
 import ../layout { Layout, doubling_splits_homes, reserve }
-import ../model { fits_page, is_in_bucket, is_sound, is_split, page_of, stores }
+import ../model { is_in_bucket, is_sound, is_split, page_of, stores }
 import ../pages { Page }
 import ../record { Record }
 
@@ -23,8 +23,6 @@ pub proof fn halves_are_homes(layout: Layout, larger: Layout, number: Size) {
     if layout.is_home(record.barcode, number) {
       larger.is_home(record.barcode, 2 * number - 1) or larger.is_home(record.barcode, 2 * number)
     }
-  } by {
-    doubling_splits_homes(layout, larger, record.barcode, number)
   }
 }
 
@@ -38,24 +36,12 @@ pub proof fn splitting_keeps_records(layout: Layout, table: [Page], larger: Layo
 
   claim is_sound(larger, grown)
 
-  prove every number in 0..grown.size { fits_page(larger, number, page_of(grown, number)) } by {
-    if number > 0 {
-      parent = (number + 1) / 2
-      prove is_split(
-        larger,
-        parent,
-        page_of(table, parent),
-        page_of(grown, 2 * parent - 1),
-        page_of(grown, 2 * parent),
-      )
-      prove fits_page(layout, parent, page_of(table, parent))
-    }
-  }
-
   prove every record: Record {
     stores(larger, grown, record) == is_in_bucket(layout, table, record)
   } by {
     (first, second) = layout.homes(record.barcode)
+
+    // Each of the record's new homes is one of the two pages that an old home became.
     doubling_splits_homes(layout, larger, record.barcode, first)
     doubling_splits_homes(layout, larger, record.barcode, second)
     prove is_split(

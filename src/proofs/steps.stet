@@ -50,11 +50,6 @@ proof fn survives(layout: Layout, table: [Page], step: Step, record: Record) {
   }
 }
 
-proof fn adds_nothing_else(layout: Layout, table: [Page], step: Step, record: Record) {
-  require stores(layout, after_step(table, step), record)
-  claim stores(layout, table, record) or step.add == record
-}
-
 // Copying a record to its other page, and erasing one that has been copied, change no lookup.
 pub proof fn moving_is_invisible(layout: Layout, table: [Page], step: Step) {
   require is_sound(layout, table), reserve < step.number < table.size
@@ -102,8 +97,6 @@ pub proof fn last_step_commits(layout: Layout, table: [Page], step: Step, barcod
     if record.barcode != barcode and stores(layout, table, record) {
       survives(layout, table, step, record)
     }
-
-    if stores(layout, next, record) { adds_nothing_else(layout, table, step, record) }
   }
 }
 
