@@ -30,7 +30,7 @@ Build it with `stet build -o cuckoo`. A table lives in a folder, which every com
 | `load` | Puts each `BARCODE AISLE SHELF` line of input, all or nothing, by way of a copy of the table |
 | `grow` | Doubles the table now |
 | `list` | Prints every record that isn't damaged, in the form that `load` reads |
-| `check` | Looks for damage, and prints counts |
+| `check` | Looks for damage, even a page that the spare makes up for, and prints counts |
 
 A change is durable when its command exits with 0. The other codes are 1 for a barcode that isn't
 there, 2 for bad input, 3 for a file error and 4 for a damaged table. Commands may run at the same
@@ -57,34 +57,68 @@ bytes each.
 ## How it's built
 
 The file is a row of 4,096-byte blocks with checksums: a header, a spare, the reserve and the bucket
-pages. A page is synced to the spare before it's written in place. Besides its three pages, a lookup
-reads the header as it opens the file, and the spare if one of those pages is torn.
+pages. A page is synced to the spare before it's written in place. Each writer first settles what
+the last one left, so that the spare is blank or the same as its page.
 
 - src/cuckoo.stet looks barcodes up and plans changes, and src/chain.stet searches for chains.
-  src/model.stet defines the terms of their claims, and src/proofs/ has the lemmas.
 - src/table_file.stet writes a plan one protected page at a time, and src/draft.stet builds whole
   new tables. src/store.stet holds the locks.
+- src/model.stet and src/file_model.stet define the terms of the claims, and src/proofs/ has the
+  lemmas.
 
 ## What's proved
 
-These are about the engine's lookups and plans, for any sound table that stays still while it's
-read. In a sound table, each record is on its own pages or in the reserve, no page is overfull, and
-copies agree. An empty table is sound.
+In a sound table, each record is on its own pages or in the reserve, no page is overfull, and copies
+agree. `create` writes a sound table, and the plans and growth below keep it so.
 
-- A lookup asks for at most two bucket pages and the reserve. It gives the barcode's record if the
-  table has one, and otherwise none.
+**Lookups in the file**
+
+- For each barcode, `get` and `scan` read the header, its two bucket pages and the reserve, each at
+  most once. The only other block that they read is the spare, just after a page that isn't whole.
+- If the file holds a sound table and stays still, a lookup that answers gives the barcode's record,
+  or none if the table has none. That holds even if blocks fail their checksums. It doesn't report
+  damage if the file has its header, its size and a whole copy of each page. A whole spare is taken
+  to be the right copy of a page that isn't whole: NOTES.md's open questions say what that allows.
+- A header or a page decodes to exactly what was encoded.
+
+**Plans,** for any sound table that stays still while it's read
+
 - Stop a put or a delete after any page write, and the table is still sound. Until the last write,
   it has exactly the records that it began with.
 - After the last write, no copy of the old shelf or the deleted barcode is left, and no other
   barcode's record has changed.
 - A chain is within the search limit, and no chain has fewer moves. A new record only goes to the
   reserve if no chain is within the limit, and only finds no room if the reserve is full too.
-- Splitting a page for growth keeps each of its records, on a page where a lookup will search.
+
+**Growth and `load`.** These are about the pages that are written to the new file. They suppose that
+the old table is sound and stays still, and that the new file reads back what was written.
+
+- The doubled table is sound, and has exactly the old one's records, the reserve's included. Its
+  other settings are unchanged. Growth never runs out of room for those records, and never carries
+  on past a page that it can't read.
+- A `load` starts from an exact copy. Putting a record into that leaves it sound, with that record
+  and no change to any other barcode.
+
+**The order of file operations**
+
+- A plan only overwrites a page once the same block has been written to the spare and synced. Each
+  write is synced before the next, and before the plan counts as done.
+- A lookup locks the file before it reads. Outside a draft, a block is only written under the file's
+  exclusive lock.
 
 ## What's only tested
 
-- That plans reach the disk in order and each page write is whole, through kills, power cuts, torn
-  writes and failed syncs. Those are simulated, and test/kills.py also kills the real program.
-- That the locks keep the table still for a lookup or a plan.
-- The rest of growth, and `create`, `load`, `list`, `check` and the command line.
-- The file's format, and that damage is reported. Checksums are checked on every read.
+- That those writes are the plan's steps, that recovery settles the spare, and that a finished draft
+  takes the table's place. So it's tests that show nothing is lost to a kill, a power cut, a torn
+  write or a failed sync, or comes back through damage after one. The faults are simulated, and
+  test/kills.py also kills the real program.
+- That the locks are enough to keep the table still for a lookup, a plan or growth.
+- How `put` and `load` string plans and growth together, which is compared with a plain map.
+- `list`, `check`, the command line and what it prints, and that the file's format stays the same.
+
+## What's checked at run time
+
+- Each block's checksum, and each page's number and count of records, on every read. Damage that
+  leaves a valid CRC-32C isn't noticed there.
+- `list` and `check` test that each record is well formed and on its own pages, and that copies
+  agree. Lookups and writers rely on that.
