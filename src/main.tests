@@ -1,4 +1,5 @@
 // These tests run the real main on a simulated machine.
+import io
 import server/scenarios {
   CommandResult, becomes_true, main_host, read_file_bytes, run_command, start_command, write_file,
 }
@@ -251,6 +252,25 @@ test "lookups carry on during a load, and writers wait for it" {
     loader.close_input()
     expect loader.wait_for_exit(1s) == 0 and writer.wait_for_exit(1s) == 0
     expect ok("list") == "a 2 B\nb 4 D\n"
+  })
+}
+
+test "a load doesn't overwrite a table that has taken its table's place" {
+  (from, to) = each(("new", "db"), ("new/table", "db/table"))
+  with_table("--pages 2 --slots 1 --reserve 1", () => {
+    expect run_command("new create").exit_code == 0
+    expect run_command("new put kept 1 A").exit_code == 0
+    loader = start_command("db load")
+    expect becomes_true(1s, () => read_file_bytes("db/table.draft") is not none)
+    main_host().run_function(() => {
+      io.rename("./{to}", "old")
+      io.rename("./{from}", "./{to}")
+    })
+
+    loader.type_text("a 1 A\nb 2 B\nc 3 C\nd 4 D\n")  // These make the table grow.
+    loader.close_input()
+    expect loader.wait_for_exit(1s) is not none
+    expect ok("list") == "kept 1 A\n"
   })
 }
 
