@@ -1,6 +1,11 @@
 // These tests run the real main through kills, power cuts, failing disks and races.
+import io
+import sim
 import tasks
-import server/scenarios { check_all_or_nothing, check_concurrent, power_loss, run_command }
+import server/scenarios {
+  check_all_or_nothing, check_concurrent, main_host, power_loss, read_file_bytes, run_command,
+  write_file,
+}
 import ./fixtures { flip_byte }
 import ./main
 
@@ -150,4 +155,86 @@ test "three writers and a scanner share a table that has to grow" {
     expect answers[3] == "c 3 C\na 1 A\nb 2 B\nc 3 C\n"
     expect ok("list") == "a 1 A\nb 2 B\nc 3 C\nd 0 N\ne 0 N\nf 0 N\n"
   })
+}
+
+// Each of these is for the crowded table once it has d and e.
+table Change | arguments: Str | input: Str | after: Str {
+  update     | "put a 9 Z"    | ""         | "a 9 Z\nb 2 B\nc 3 C\nd 4 D\ne 5 E\n"
+  delete     | "delete a"     | ""         | "b 2 B\nc 3 C\nd 4 D\ne 5 E\n"
+  growth     | "put f 6 F"    | ""         | "a 1 A\nb 2 B\nc 3 C\nd 4 D\ne 5 E\nf 6 F\n"
+  load       | "load"         | "f 6 F\n"  | "a 1 A\nb 2 B\nc 3 C\nd 4 D\ne 5 E\nf 6 F\n"
+}
+
+const more_than_any_change_makes = 150  // File operations, that is.
+
+// Makes the change, and pauses it for a second at any one file operation, while `meddle` begins.
+// The folder "new" has another table, whose one record is "kept".
+fn with_meddling<T>(change: Change, meddle: concurrent fn() -> T, judge: fn(Int, T)) {
+  with_crowded_table(() => {
+    _ = ok("load", "d 4 D\ne 5 E\n")
+    expect run_command("new create --pages 2 --seed 1").exit_code == 0
+    expect run_command("new put kept 0 K").exit_code == 0
+    operation = each(1..=more_than_any_change_makes)
+    (outcome, seen) = sim.pause_at_file_operation(
+      operation,
+      1s,
+      () => run_command("db {change.arguments}", input: change.input),
+      _ => main_host().run_function(() => meddle()),
+    )
+
+    if seen is some(found) {
+      expect operation < more_than_any_change_makes
+      judge(outcome.exit_code, found)
+    }
+  })
+}
+
+test "a writer changes nothing in a folder but the one whose turn it has" {
+  set_time_limit(120s)
+  change = each(Change.all)
+  with_meddling(
+    change,
+    () => {
+      io.rename("db", "old")
+      io.rename("new", "db")
+      _turn = io.lock("db/")
+      before = read_file_bytes("db/table")
+      _ = tasks.sleep(5s)
+      expect read_file_bytes("db/table") == before and io.list_names("db") == ["table"]
+    },
+    (exit_code, _) => {
+      // The change went to one table or the other, as if it had come before the move or after it.
+      (retired, current) = (run_command("old list").stdout, ok("list"))
+      if retired == change.after {
+        expect exit_code == 0 and current == "kept 0 K\n"
+      } else {
+        expect retired == "a 1 A\nb 2 B\nc 3 C\nd 4 D\ne 5 E\n"
+        expect (exit_code, current) == match change {
+          :update => (0, "a 9 Z\nkept 0 K\n")
+          :delete => (1, "kept 0 K\n")
+          :growth | :load => (0, "f 6 F\nkept 0 K\n")
+        }
+      }
+    },
+  )
+}
+
+test "a table that's moved into place is kept, unless a finished draft is being renamed just then" {
+  set_time_limit(120s)
+  with_meddling(
+    each(Change.all),
+    () => {
+      io.rename("new/table", "db/table")
+      read_file_bytes("db/table.draft")
+    },
+    (_, draft) => {
+      expect ok("list").contains("kept 0 K\n") or is_finished(draft)
+    },
+  )
+}
+
+// The doubled table is finished once it has taken e from the reserve.
+fn is_finished(draft: List<u8>?) -> Bool {
+  write_file("new/table", draft else return false)
+  run_command("new check").stdout.contains("pages: 8 ") and run_command("new get e").exit_code == 0
 }
