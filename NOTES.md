@@ -42,6 +42,11 @@
 - In a `load`, a later line replaces an earlier one with the same barcode. `load` and `scan` skip
   blank lines. `scan` exits with the highest code that a `get` of one of its barcodes would have.
 - Writers wait their turn with no time limit, even behind a `load` that's waiting for its input.
+- A writer stays with the folder that it began in, even if that's moved. It refuses a `table` that's
+  a symbolic link, though the folder may be one.
+- If another program replaces or changes `table` during growth or a `load`, the command fails with 3
+  and leaves that file alone. It can't see a change in the instant before its own rename, so restore
+  or copy a table under the writers' lock, as in `flock DIR mv backup DIR/table`.
 - Growth and `load` need disk space for the new table beside the old one. After a kill, the next
   writer removes their unfinished file, table.draft.
 - Only the page that was written last can be repaired, which the next writer does. Meanwhile `get`,

@@ -11,11 +11,11 @@ import ./proofs/growth { are_split, can_add, halves_are_homes, splitting_keeps_r
 import ./record { Record }
 import ./table_file { TableFile }
 
-pub fn table_path(folder: Path) -> Path { "{folder}/table" }
-fn draft_path(folder: Path) -> Path { "{folder}/table.draft" }
+pub const table_name = "table"
+const draft_name = "table.draft"
 
 // `pages` is what has been written to the file, which only claims use.
-pub type Draft { folder: Path, table: TableFile, pages: ProofOnly<List<Page>> = proof_only([]) }
+pub type Draft { table: TableFile, pages: ProofOnly<List<Page>> = proof_only([]) }
 
 spec fn Draft.is_sound(self) -> Bool { is_sound(@table.layout, @pages) }
 
@@ -44,16 +44,16 @@ spec fn with_page(table: [Page], number: Int, page: [Record]) -> [Page] {
   if number == table.size { table + [page] } else { table }
 }
 
-pub fn discard(folder: Path) { io.remove(draft_path(folder), durable: false) }
+pub fn discard(folder: io.Folder) { folder.remove(draft_name, durable: false) }
 
 // An earlier draft loses its name, though whoever has it open can still read it.
-fn begin(folder: Path, layout: Layout) -> Draft {
+fn begin(folder: io.Folder, layout: Layout) -> Draft {
   discard(folder)
-  file = io.create_new(draft_path(folder), replacing: table_path(folder))
-  Draft { folder, table: TableFile.begin(file, layout) }
+  file = folder.create_new(draft_name, replacing: table_name)
+  Draft { table: TableFile.begin(file, layout) }
 }
 
-pub fn Draft.empty(folder: Path, layout: Layout) -> Draft {
+pub fn Draft.empty(folder: io.Folder, layout: Layout) -> Draft {
   claim if succeeds {
     result.is_sound() and every page in result.pages { page.size == 0 }
   }
@@ -77,7 +77,7 @@ spec fn source_holds(table: [Page]) -> Bool {
   every source_page(_, number) returned page { page == page_of(table, number) }
 }
 
-pub fn Draft.copy_of(folder: Path, source: TableFile) -> Draft {
+pub fn Draft.copy_of(folder: io.Folder, source: TableFile) -> Draft {
   claim never uses files except [begin, source_page, Draft.write]
   claim before source_page(from, _) { from.file.name == source.file.name }
   claim every table: List<Page> {
@@ -105,7 +105,7 @@ pub fn Draft.copy_of(folder: Path, source: TableFile) -> Draft {
 
 // A table with the records of `source` on twice as many pages. It holds one page in memory at a
 // time. The records that were waiting in the reserve are placed afresh.
-pub fn Draft.doubled(folder: Path, source: TableFile) -> Draft {
+pub fn Draft.doubled(folder: io.Folder, source: TableFile) -> Draft {
   claim never uses files except [begin, source_page, Draft.page, Draft.write]
   claim before source_page(from, _) { from.file.name == source.file.name }
   claim if succeeds {
@@ -259,13 +259,16 @@ fn Draft.try_put(edit self, record: Record) -> Bool {
   true
 }
 
-pub fn Draft.put(edit self, record: Record) {
-  while not @try_put(record) { self = Draft.doubled(@folder, @table) }
+pub fn Draft.put(edit self, folder: io.Folder, record: Record) {
+  while not @try_put(record) { self = Draft.doubled(folder, @table) }
 }
 
-// A crash leaves the old table or the whole of this one.
-pub fn Draft.publish(take self) -> TableFile {
+// A crash leaves the old table or the whole of this one. `replacing` is how the old one looked
+// before the draft was begun. If another program has changed it since, as by restoring a backup,
+// this fails and leaves it alone.
+pub fn Draft.publish(take self, folder: io.Folder, replacing: io.Stat?) -> TableFile {
   @table.file.sync()
-  io.rename(draft_path(@folder), table_path(@folder))
+  if folder.stat(table_name) != replacing { fail folder.error(table_name, :changed) }
+  folder.rename(draft_name, table_name)
   take @table
 }

@@ -256,21 +256,36 @@ test "lookups carry on during a load, and writers wait for it" {
 }
 
 test "a load doesn't overwrite a table that has taken its table's place" {
-  (from, to) = each(("new", "db"), ("new/table", "db/table"))
+  // If the whole folder is moved, the load carries on in it.
+  (from, to, exit_code) = each(("new", "db", 0), ("new/table", "db/table", 3))
   with_table("--pages 2 --slots 1 --reserve 1", () => {
     expect run_command("new create").exit_code == 0
     expect run_command("new put kept 1 A").exit_code == 0
     loader = start_command("db load")
     expect becomes_true(1s, () => read_file_bytes("db/table.draft") is not none)
     main_host().run_function(() => {
-      io.rename("./{to}", "old")
-      io.rename("./{from}", "./{to}")
+      here = io.Folder.open_to_edit(".")
+      here.rename(to, "old")
+      here.rename(from, to)
     })
 
     loader.type_text("a 1 A\nb 2 B\nc 3 C\nd 4 D\n")  // These make the table grow.
     loader.close_input()
-    expect loader.wait_for_exit(1s) is not none
-    expect ok("list") == "kept 1 A\n"
+    expect loader.wait_for_exit(1s) == exit_code
+    expect ok("list") == "kept 1 A\n" and read_file_bytes("db/table.draft") is none
+  })
+}
+
+test "a load doesn't undo a backup that's copied over its table" {
+  with_table("", () => {
+    _ = ok("put a 1 A")
+    backup = read_file_bytes("db/table") else panic("there's a table")
+    _ = ok("delete a")
+    loader = start_command("db load")
+    expect becomes_true(1s, () => read_file_bytes("db/table.draft") is not none)
+    main_host().run_function(() => io.open_to_write("db/table").write_at(0, backup))
+    loader.close_input()
+    expect loader.wait_for_exit(1s) == 3 and ok("list") == "a 1 A\n"
   })
 }
 

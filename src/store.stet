@@ -2,10 +2,13 @@
 //
 // Writers take turns by a lock on the folder. They lock the table's file only while they change its
 // pages, and readers share that lock, so that a record can't move past a lookup.
+//
+// A writer opens the folder once, and names its files only through that. So it stays in the folder
+// that it has locked, even if another is moved into its place.
 import io
 import ./blocks { block_bytes }
 import ./cuckoo
-import ./draft { Draft, table_path }
+import ./draft { Draft, table_name }
 import ./file_model { Saved, is_lookup_read, spare_start }
 import ./layout { Layout }
 import ./model { says }
@@ -14,19 +17,22 @@ import ./record { Barcode, Record }
 import ./survey { Survey }
 import ./table_file { TableFile }
 
-// Runs work that builds a draft. If it fails, perhaps on a full disk, the draft's space is freed.
-fn drafting<T, E>(folder: Path, work: fn() -> T fails E) -> T {
-  work() catch e {
+fn table_path(folder: Path) -> Path { "{folder}/{table_name}" }
+
+// Builds a draft, and puts it in place of the table that `replacing` describes. If that fails,
+// perhaps on a full disk, the draft's space is freed.
+fn rebuild<E>(folder: io.Folder, replacing: io.Stat?, build: fn() -> Draft fails E) -> TableFile {
+  build().publish(folder, replacing) catch e {
     draft.discard(folder) catch _ {}  // The next writer tries again.
     fail e
   }
 }
 
-pub fn create(folder: Path, layout: Layout) {
-  io.make_folders(folder)
-  _turn = io.lock("{folder}/")
-  if io.exists(table_path(folder)) { fail io.error(table_path(folder), :exists) }
-  _ = drafting(folder, () => Draft.empty(folder, layout).publish())
+pub fn create(path: Path, layout: Layout) {
+  folder = io.Folder.open_or_create(path)
+  _turn = folder.lock()
+  if folder.exists(table_name) { fail folder.error(table_name, :exists) }
+  _ = rebuild(folder, replacing: none, () => Draft.empty(folder, layout))
 }
 
 // No page changes until the result is dropped.
@@ -81,15 +87,16 @@ pub fn check(folder: Path) -> Survey {
 }
 
 // One turn at changing the table. Each method has made its change durable when it returns.
-type Writer { folder: Path, turn: io.Lock, table: TableFile }
+type Writer { folder: io.Folder, turn: io.Lock, table: TableFile }
 
-fn Writer.open(folder: Path) -> Writer {
-  turn = io.lock("{folder}/")
-  table = TableFile.open(io.open_to_write(table_path(folder), create: false))
+fn Writer.open(path: Path) -> Writer {
+  folder = io.Folder.open_to_edit(path)
+  turn = folder.lock()
+  table = TableFile.open(folder.open_to_write(table_name, create: false))
   draft.discard(folder)
 
   // The last writer may have been killed between publishing this file and syncing its name.
-  io.sync_parent(table_path(folder))
+  folder.sync()
   without_readers(table, () => table.recover())
   Writer { folder, turn, table }
 }
@@ -104,7 +111,7 @@ fn Writer.run(self, steps: [Step]) { without_readers(@table, () => @table.run(st
 
 // Lookups carry on in the old file meanwhile, since it doesn't change.
 fn Writer.grow(edit self) {
-  @table = drafting(@folder, () => Draft.doubled(@folder, @table).publish())
+  @table = rebuild(@folder, @table.file.stat(), () => Draft.doubled(@folder, @table))
 }
 
 pub fn grow(folder: Path) {
@@ -133,10 +140,10 @@ pub fn put(folder: Path, record: Record) -> Placement {
 // carry on meanwhile, and it doesn't sync for each record.
 pub fn load<E>(folder: Path, next: fn() -> Record? fails E) {
   writer = Writer.open(folder)
-  drafting(folder, () => {
-    var staged = Draft.copy_of(folder, writer.table)
-    while next() is some(record) { staged.put(record) }
-    _ = staged.publish()
+  _ = rebuild(writer.folder, writer.table.file.stat(), () => {
+    var staged = Draft.copy_of(writer.folder, writer.table)
+    while next() is some(record) { staged.put(writer.folder, record) }
+    staged
   })
 }
 
