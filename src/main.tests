@@ -200,6 +200,26 @@ test "list rescues what isn't damaged, and says what is" {
   })
 }
 
+test "list rescues the records of a file that's cut short, too long or without its header" {
+  with_table("--pages 2", () => {
+    _ = ok("load", "a 1 A\nb 2 B\n")
+    whole = read_file_bytes("db/table") else panic("there's a table")
+    wrong_size = "the table's file has the wrong size"
+    (damaged_file, stdout, message) = each(
+      (copy whole[..whole.size - 1], "a 1 A\n", wrong_size),
+      (concat([whole, "\n"]), "a 1 A\nb 2 B\n", wrong_size),
+      (
+        concat(["oops", whole[4..]]),
+        "a 1 A\nb 2 B\n",
+        "the header is damaged, or the file isn't a table",
+      ),
+    )
+
+    write_file("db/table", damaged_file)
+    expect run_command("db list") == CommandResult { ..refusal(4, message), stdout }
+  })
+}
+
 test "scan has a line for each barcode, and carries on after a misread or damage" {
   with_table("--pages 2", () => {
     _ = ok("put a 1 A") + ok("put b 2 B")
