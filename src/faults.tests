@@ -1,10 +1,11 @@
 // These tests run the real main through kills, power cuts, failing disks and races.
 import io
+import random
 import sim
 import tasks
 import server/scenarios {
-  check_all_or_nothing, check_concurrent, main_host, power_loss, read_file_bytes, run_command,
-  write_file,
+  CommandResult, check_all_or_nothing, check_concurrent, main_host, power_loss, read_file_bytes,
+  run_command, write_file,
 }
 import ./fixtures { flip_byte }
 import ./main
@@ -237,4 +238,77 @@ test "a table that's moved into place is kept, unless a finished draft is being 
 fn is_finished(draft: List<u8>?) -> Bool {
   write_file("new/table", draft else return false)
   run_command("new check").stdout.contains("pages: 8 ") and run_command("new get e").exit_code == 0
+}
+
+// Runs the scene with a table of 30 records that has just been loaded, so its spare is blank.
+fn with_stock(seed: u64, scene: fn([u8])) {
+  scenarios.run(main.main, autostart: false, () => {
+    _ = ok("create --pages 6 --slots 4 --reserve 8 --seed {seed}")
+    _ = ok("load", List.filled_by(30, n => "item{n.zero_pad(2)} 1 A\n").join(""))
+    scene(read_file_bytes("db/table") else panic("there's a table"))
+  })
+}
+
+// What `list` prints of that table, if only these of its file's blocks are any good.
+fn stock_in(file: [u8], is_good: fn(Int) -> Bool) -> Text {
+  var lines = ""
+  for n in 0..30 {
+    barcode = "item{n.zero_pad(2)}"
+    at = file.find_bytes(barcode) else panic("the file has each barcode")
+    if is_good(at / 4096) { lines.add("{barcode} 1 A\n") }
+  }
+
+  lines
+}
+
+test "whatever happens to the file, list prints just the records whose blocks are whole" (
+  seed: u64,
+) {
+  var rng = random.new(seed)
+  with_stock(seed, whole => {
+    var file = copy whole
+    for _ in 0..rng.between(1, 3) {
+      (block, other) = (rng.below(whole.size / 4096) * 4096, rng.below(whole.size / 4096) * 4096)
+      match rng.below(6) {
+        0 => file.truncate(block)
+        1 => file.truncate(rng.below(whole.size))
+        2 => file.grow_by(rng.between(1, 3 * 4096), u8(rng.below(2)))
+        3 => if not file.is_empty() { file[rng.below(file.size)] ^= 1 }
+        4 => if block + 4096 <= file.size { file[block..][..4096].fill(0) }
+        // A misplaced block. One that landed in the spare would pass for a spare copy.
+        else => if block != 4096 and block + 4096 <= file.size {
+          file[block..][..4096].copy_from(whole[other..][..4096])
+        }
+      }
+    }
+
+    write_file("db/table", file)
+    listed = run_command("db list")
+    expect listed.stdout == stock_in(whole, block => is_same_block(file, whole, block))
+
+    // Only damage to block 1, the spare, is harmless.
+    is_harmless =
+      file.size == whole.size and file[..4096] == whole[..4096] and file[8192..] == whole[8192..]
+    expect listed.exit_code == if is_harmless { 0 } else { 4 }
+  })
+}
+
+fn is_same_block(file: [u8], whole: [u8], block: Int) -> Bool {
+  file.slice(block * 4096, (block + 1) * 4096) == whole[block * 4096..][..4096]
+}
+
+test "a block that the disk can't read costs list only that block's records" {
+  with_stock(1, whole => {
+    // Each of its calls to the disk fails in turn.
+    var outputs = Set<Text>()
+    for calls in 0..40 {
+      main_host().edit_disk(disk => { disk.failing_calls = [calls] })
+      listed = run_command("db list")
+      main_host().edit_disk(disk => { disk.failing_calls = [] })
+      expect listed.exit_code == 3 or listed == CommandResult { stdout: stock_in(whole, _ => true) }
+      if listed.exit_code == 3 { _ = outputs.add(listed.stdout) }
+    }
+
+    for bad in 0..whole.size / 4096 { expect outputs.has(stock_in(whole, block => block != bad)) }
+  })
 }
