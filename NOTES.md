@@ -54,3 +54,6 @@
   was a power cut that tore it.
 - Other damage fails the commands that read that page, including growth and `load`. To rescue the
   rest, `list` it into a new table.
+- A damaged header or a file of the wrong size fails every command, but `list` still prints the
+  records of each whole page. It also carries on past a block that the disk can't read, and then
+  exits with 3, or 4 if it found damage too.

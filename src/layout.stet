@@ -20,6 +20,15 @@ pub data Layout {
   seed: u64,             // Keys the hash, so that nobody can print barcodes that collide.
 }
 
+// Any table's pages fit this layout, though their records' homes are elsewhere.
+pub const widest = Layout {
+  half: max_half,
+  slots: max_slots,
+  reserve_slots: max_slots,
+  max_moves: 0,
+  seed: 0,
+}
+
 pub fn Layout.bucket_pages(self) -> Size { 2 * @half }
 
 pub fn Layout.capacity(self, number: Int) -> Slots {

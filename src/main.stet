@@ -78,8 +78,7 @@ fn describe(step: Step) -> Text {
 
 fn report_missing(barcode: Str) -> u8 { io.report(not_found, "cuckoo: {barcode}: not found") }
 
-fn print_counts(survey: Survey) {
-  layout = survey.layout
+fn print_counts(layout: Layout, survey: Survey) {
   Console.print("records: {survey.records.size}")
   Console.print("duplicates: {survey.duplicates}")
   Console.print("pages: {layout.bucket_pages()} of {layout.slots.with_noun("slot", "slots")}")
@@ -163,12 +162,12 @@ fn run(folder: Path, command: Command) -> u8 {
     :list => {
       survey = store.read_all(folder)
       for found in survey.records { Console.print(found.line()) }
-      return report_damage(survey.damage)
+      return report_findings(survey)
     }
     :check => {
-      survey = store.check(folder)
-      print_counts(survey)
-      return report_damage(survey.damage)
+      (layout, survey) = store.check(folder)
+      print_counts(layout, survey)
+      return report_findings(survey)
     }
   }
 
@@ -185,10 +184,19 @@ fn describe_damage(damage: Damage) -> Text {
   }
 }
 
-// Returns the exit code, which is 0 if there's no damage.
-fn report_damage(all: [Damage]) -> u8 {
-  for damage in all { io.print_error("cuckoo: {describe_damage(damage)}") }
-  if all.is_empty() { 0 } else { damaged }
+fn report_damage(damage: Damage) -> u8 {
+  io.print_error("cuckoo: {describe_damage(damage)}")
+  damaged
+}
+
+fn report_file_error(error: io.Error) -> u8 { io.report(io_failed, "cuckoo: {error}") }
+
+// Returns the highest exit code of what the survey found, which is 0 if all is well.
+fn report_findings(survey: Survey) -> u8 {
+  var exit_code: u8 = 0
+  for error in survey.read_errors { exit_code = max(exit_code, report_file_error(error)) }
+  for damage in survey.damage { exit_code = max(exit_code, report_damage(damage)) }
+  exit_code
 }
 
 // Returns the work's exit code, or reports its failure and returns the code for that.
@@ -196,8 +204,8 @@ fn reporting(work: fn() -> u8 fails Invalid | io.Error | Damage) -> u8 {
   work() catch e {
     match e {
       Invalid(invalid) => io.report(bad_input, "cuckoo: {invalid.message}")
-      io.Error(error) => io.report(io_failed, "cuckoo: {error}")
-      Damage(damage) => report_damage([damage])
+      io.Error(error) => report_file_error(error)
+      Damage(damage) => report_damage(damage)
     }
   }
 }

@@ -15,7 +15,7 @@ import ./model { says }
 import ./pages { Damage, Pages, Step }
 import ./record { Barcode, Record }
 import ./survey { Survey }
-import ./table_file { TableFile }
+import ./table_file { TableFile, file_size, read_header }
 
 fn table_path(folder: Path) -> Path { "{folder}/{table_name}" }
 
@@ -36,10 +36,10 @@ pub fn create(path: Path, layout: Layout) {
 }
 
 // No page changes until the result is dropped.
-fn open_to_read(folder: Path) -> TableFile {
+fn open_to_read(folder: Path) -> io.File {
   file = io.open(table_path(folder))
   file.lock(shared: true)
-  TableFile.open(file)
+  file
 }
 
 pub fn get(folder: Path, barcode: Barcode) -> Record? {
@@ -69,21 +69,28 @@ pub fn get(folder: Path, barcode: Barcode) -> Record? {
     }
   }
 
-  table = open_to_read(folder)
+  table = TableFile.open(open_to_read(folder))
   with Pages = table { cuckoo.lookup(table.layout, barcode) }
 }
 
+// Finds the records of every whole page, whatever has happened to the rest of the file.
 pub fn read_all(folder: Path) -> Survey {
-  table = open_to_read(folder)
-  with Pages = table { survey.survey(table.layout) }
+  file = open_to_read(folder)
+  var found = Survey {}
+  layout = found.attempt(() => read_header(file))
+  if layout is some(known) and file.size() != file_size(known) { found.damage.push(:size) }
+  table = TableFile.open_remains(file, layout)
+  with Pages = table { found.read_pages(layout, table.pages_present()) }
+  found
 }
 
-// Like `read_all`, but a page counts as damaged even if the spare stands in for it.
-pub fn check(folder: Path) -> Survey {
-  table = open_to_read(folder)
+// Unlike `read_all`, it stops at a damaged header or a wrong size, and a page counts as damaged
+// even if the spare stands in for it.
+pub fn check(folder: Path) -> (Layout, Survey) {
+  table = TableFile.open(open_to_read(folder))
   var found = with Pages = table { survey.survey(table.layout) }
   if table.repairable_page() is some(number) { found.damage.push(:repairable_page(number)) }
-  found
+  (table.layout, found)
 }
 
 // One turn at changing the table. Each method has made its change durable when it returns.

@@ -29,17 +29,17 @@ test "a lookup reads the header and three pages of the disk, and the spare for o
 test "growth and load keep every record of a full reserve" {
   create("db", Layout { half: 1, slots: 1, reserve_slots: 51, max_moves: 3, seed: 1 })
   for n in 0..53 { _ = put("db", item(n)) }
-  before = check("db")
+  (layout, before) = check("db")
   expect before.waiting == 51
 
   if each(true, false) {
     grow("db")
-    expect check("db").layout == Layout { ..before.layout, half: 2 }
+    expect check("db").0 == Layout { ..layout, half: 2 }
   } else {
     load("db", () => none)
   }
 
-  expect check("db").records == before.records
+  expect check("db").1.records == before.records
   for n in 0..53 { expect get("db", item(n).barcode) == item(n) }
 }
 
@@ -70,7 +70,7 @@ test "a store agrees with a map through puts, deletes, loads, growth and power c
     }
 
     Disk.restart(0)
-    found = check("db")
+    (_, found) = check("db")
     expect found.damage.is_empty() and found.duplicates == 0
     expect found.records == model.values().sorted_by(record => record.barcode[..])
   }

@@ -1,52 +1,68 @@
 // Reads a whole table, to list its records or to check it.
+import io
 import ./layout { Layout, reserve }
 import ./pages { Damage, Page, Pages }
 import ./record { Record }
 
 pub data Survey {
-  layout: Layout,
   records: List<Record> = [],  // In order of barcode, with no duplicates.
   waiting: Size = 0,           // How many of them are in the reserve.
   duplicates: Size = 0,
-  damage: List<Damage> = [],  // The records that it touches are left out.
+  damage: List<Damage> = [],         // The records that it touches are left out.
+  read_errors: List<io.Error> = [],  // So are those of a block that the disk couldn't read.
 }
 
 fn is_well_formed(record: Record) -> Bool {
   (Record.parse(record.line()) == record) catch _ { false }
 }
 
-// None if the page is damaged, or has a record that no put would have left there.
-fn sound_page(layout: Layout, number: Size) -> Page? {
-  page = Pages.read(number) catch Damage(_) { return none }
-  is_sound = page.all(record => {
-    is_well_formed(record) and (number == reserve or layout.is_home(record.barcode, number))
-  })
+// Fails as well if the page has a record that no put would have left there.
+fn sound_page(layout: Layout?, number: Size) -> Page {
+  page = Pages.read(number)
+  for record in page {
+    is_stray =
+      layout is some(known) and number != reserve and not known.is_home(record.barcode, number)
+    if is_stray or not is_well_formed(record) { fail Damage.page(number) }
+  }
 
-  if is_sound { page } else { none }
+  page
 }
 
-// Carries on past damage, so that the rest of the table can be rescued.
-pub fn survey(layout: Layout) -> Survey {
-  var found = Survey { layout }, copies = List<Record>()
-  for number in 0..=layout.bucket_pages() {
-    page = sound_page(layout, number) else {
-      found.damage.push(:page(number))
-      continue
+// Returns none if the work fails, and notes why.
+pub fn Survey.attempt<T>(edit self, work: fn() -> T fails Damage | io.Error) -> T? {
+  some(work()) catch e {
+    match take e {
+      Damage(damage) => @damage.push(damage)
+      io.Error(error) => @read_errors.push(error)
     }
 
-    if number == reserve { found.waiting = page.size }
+    none
+  }
+}
+
+// Reads the first `count` pages. It carries on past damage, so that the rest of the table can be
+// rescued. Without the layout, it can't tell whether records are on their own pages.
+pub fn Survey.read_pages(edit self, layout: Layout?, count: Size) {
+  var copies = List<Record>()
+  for number in 0..count {
+    page = @attempt(() => sound_page(layout, number)) else continue
+    if number == reserve { @waiting = page.size }
     copies.extend(page)
   }
 
   copies.sort_by(record => record.barcode[..])
   for same in copies.chunks_by(record => record.barcode) {
     if same.all(record => record == same[0]) {
-      found.records.push(same[0])
-      found.duplicates += same.size - 1
+      @records.push(same[0])
+      @duplicates += same.size - 1
     } else {
-      found.damage.push(:copies(same[0].barcode))
+      @damage.push(:copies(same[0].barcode))
     }
   }
+}
 
+pub fn survey(layout: Layout) -> Survey {
+  var found = Survey {}
+  found.read_pages(layout, layout.bucket_pages() + 1)
   found
 }

@@ -5,7 +5,7 @@
 import io
 import ./blocks { block_bytes, decode_header, decode_page, encode_header, encode_page }
 import ./file_model { are_writes_synced, page_in, page_start, spare_start, was_spare_just_written }
-import ./layout { Layout }
+import ./layout { Layout, widest }
 import ./pages { Damage, Page, Pages, Step }
 
 const header_offset = 0
@@ -14,15 +14,30 @@ const blank_block = [u8(0); block_bytes]
 
 fn page_offset(number: Size) -> Int { (2 + number) * block_bytes }
 
-fn file_size(layout: Layout) -> Int { page_offset(layout.bucket_pages()) + block_bytes }
+pub fn file_size(layout: Layout) -> Int { page_offset(layout.bucket_pages()) + block_bytes }
 
 pub type TableFile { pub readonly file: io.File, pub readonly layout: Layout }
 
-pub fn TableFile.open(take file: io.File) -> TableFile {
+pub fn read_header(file: io.File) -> Layout {
   header = file.read_exact(header_offset, block_bytes) else fail Damage.header
-  layout = decode_header(header) else fail Damage.header
+  decode_header(header) else fail Damage.header
+}
+
+pub fn TableFile.open(take file: io.File) -> TableFile {
+  layout = read_header(file)
   if file.size() != file_size(layout) { fail Damage.size }
   TableFile { file, layout }
+}
+
+// Only for reading what's left of a file that may have the wrong size, or have lost its header and
+// so its layout. Each page still has its own number and checksum.
+pub fn TableFile.open_remains(take file: io.File, layout: Layout?) -> TableFile {
+  TableFile { file, layout: layout else widest }
+}
+
+// How many pages the file is long enough for, counting the reserve.
+pub fn TableFile.pages_present(self) -> Size {
+  ((@file.size() - page_offset(0)) / block_bytes).clamp(0, @layout.bucket_pages() + 1)
 }
 
 // Begins a table in an empty file. The caller has to write each of its pages.
