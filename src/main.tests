@@ -325,3 +325,12 @@ test "one bad line stops a whole load" {
     expect read_file_bytes("db/table.draft") is none
   })
 }
+
+test "a load of two joined files doesn't take the second's byte-order mark into a barcode" {
+  with_table("", () => {
+    _ = ok("put 222 1 old")
+    expect run_command("db load", input: "\u{feff}111 1 A\r\n" + "\u{feff}222 2 new\r\n")
+      == refusal(2, "line 2: a barcode can't begin with a byte-order mark")
+    expect ok("list") == "222 1 old\n"
+  })
+}
