@@ -1,5 +1,6 @@
 // These tests run the real main on a simulated machine.
 import io
+import shlex
 import server/scenarios {
   CommandResult, becomes_true, main_host, read_file_bytes, run_command, start_command, write_file,
 }
@@ -332,5 +333,27 @@ test "a load of two joined files doesn't take the second's byte-order mark into 
     expect run_command("db load", input: "\u{feff}111 1 A\r\n" + "\u{feff}222 2 new\r\n")
       == refusal(2, "line 2: a barcode can't begin with a byte-order mark")
     expect ok("list") == "222 1 old\n"
+  })
+}
+
+// What a line reader, an editor or the command line might treat specially.
+const odd_characters = "\u{feff}\u{fffe}\u{fffd}\u{200b}\u{a0}\u{85}\u{2028}\u{1a}\r\t #-@?!\"'\\é"
+
+test "a barcode that can be saved is the same one as an argument, on any line and once listed" {
+  odd = each(odd_characters.char_list())
+  barcode = each("{odd}", "{odd}5", "5{odd}5", "5{odd}")
+  with_table("--pages 2", () => {
+    saved = run_command(shlex.join(["db", "put", "--", barcode, "1", "A"]))
+    if saved.exit_code == 2 {
+      expect ok("list") == ""
+      return
+    }
+
+    line = "{barcode} 1 A\n"
+    expect ok(shlex.join(["get", "--", barcode])) == line and ok("list") == line
+    expect ok("scan", "{barcode}\n{barcode}\n") == line + line
+    expect run_command("new create --pages 2").exit_code == 0
+    expect run_command("new load", input: line + line).exit_code == 0
+    expect run_command("new list").stdout == line
   })
 }
