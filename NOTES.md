@@ -32,6 +32,9 @@
 
 - Barcodes are compared byte for byte, so leading zeros and case matter, and `list` sorts them as
   bytes. Check digits aren't verified. No field may have a space or a control character.
+- A byte-order mark is dropped from the start of the input. A barcode that still begins with one, as
+  where two files were joined, is refused. One that's already in a table is listed, and can be
+  deleted.
 - A change whose command was killed or failed may have been made. The next `put`, `delete`, `load`
   or `grow` settles that for good, even if it changes nothing itself. Until then, a power cut can
   still undo the change, and damage to its page can still complete it.

@@ -6,7 +6,7 @@ import ./draft { Draft }
 import ./file_model { are_readers_locked_out }
 import ./layout { Layout, Slots, max_half, max_slots, reserve }
 import ./pages { Damage, Step }
-import ./record { Invalid, Record, parse_barcode }
+import ./record { Invalid, Record, parse_barcode, parse_stored_barcode }
 import ./store
 import ./survey { Survey }
 import ./table_file { TableFile }
@@ -153,7 +153,7 @@ fn run(folder: Path, command: Command) -> u8 {
     }
     :get(barcode) => return get(folder, barcode)
     :delete(barcode) => {
-      was_there = store.delete(folder, parse_barcode(as_typed(barcode)))
+      was_there = store.delete(folder, parse_stored_barcode(as_typed(barcode)))
       if not was_there { return report_missing(barcode) }
     }
     :scan => return scan(folder)

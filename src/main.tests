@@ -4,7 +4,7 @@ import shlex
 import server/scenarios {
   CommandResult, becomes_true, main_host, read_file_bytes, run_command, start_command, write_file,
 }
-import ./fixtures { flip_byte }
+import ./fixtures { flip_byte, item }
 
 with scenarios
 
@@ -333,6 +333,15 @@ test "a load of two joined files doesn't take the second's byte-order mark into 
     expect run_command("db load", input: "\u{feff}111 1 A\r\n" + "\u{feff}222 2 new\r\n")
       == refusal(2, "line 2: a barcode can't begin with a byte-order mark")
     expect ok("list") == "222 1 old\n"
+  })
+}
+
+test "a barcode that was saved with a byte-order mark isn't damage, and can be deleted" {
+  with_table("", () => {
+    marked = Record { ..item(5), barcode: parse_stored_barcode("\u{feff}5") }
+    _ = main_host().run_function(() => store.put("db", marked))
+    expect ok("list") == "\u{feff}5 A 0\n"
+    expect ok("delete \u{feff}5") == "" and ok("list") == ""
   })
 }
 

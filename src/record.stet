@@ -12,6 +12,7 @@ pub data Record { barcode: Barcode, aisle: Label, shelf: Label }
 
 pub table Invalid | message: LogLine {
   barcode         | "a barcode must be 1 to 48 bytes of text, with no spaces or control characters"
+  byte_order_mark | "a barcode can't begin with a byte-order mark"
   aisle           | "an aisle must be 1 to 16 bytes of text, with no spaces or control characters"
   shelf           | "a shelf must be 1 to 16 bytes of text, with no spaces or control characters"
   line            | "expected a barcode, an aisle and a shelf"
@@ -34,8 +35,15 @@ pub fn word(field: [u8]) -> [u8] { field[..field.find_or_end(0)] }
 
 pub fn text(field: [u8]) -> Text { word(field).utf8_lossy() }
 
-pub fn parse_barcode(barcode: [u8]) -> Barcode {
+// Any barcode that a table may hold. One from an earlier version may begin with a byte-order mark.
+pub fn parse_stored_barcode(barcode: [u8]) -> Barcode {
   padded<barcode_bytes>(barcode) else fail Invalid.barcode
+}
+
+pub fn parse_barcode(barcode: [u8]) -> Barcode {
+  // The mark is invisible, and is dropped from the start of the input but not from a later line.
+  if barcode.starts_with("\u{feff}") { fail Invalid.byte_order_mark }
+  parse_stored_barcode(barcode)
 }
 
 pub fn Record.new(barcode: [u8], aisle: [u8], shelf: [u8]) -> Record {
@@ -50,6 +58,12 @@ pub fn Record.new(barcode: [u8], aisle: [u8], shelf: [u8]) -> Record {
 pub fn Record.parse(line: [u8]) -> Record {
   [barcode, aisle, shelf] = line.words().list() else fail Invalid.line
   Record.new(barcode, aisle, shelf)
+}
+
+pub fn Record.is_well_formed(self) -> Bool {
+  padded<barcode_bytes>(word(@barcode)) == @barcode
+    and padded<label_bytes>(word(@aisle)) == @aisle
+    and padded<label_bytes>(word(@shelf)) == @shelf
 }
 
 pub fn Record.line(self) -> Text { "{text(@barcode)} {text(@aisle)} {text(@shelf)}" }

@@ -12,17 +12,13 @@ pub data Survey {
   read_errors: List<io.Error> = [],  // So are those of a block that the disk couldn't read.
 }
 
-fn is_well_formed(record: Record) -> Bool {
-  (Record.parse(record.line()) == record) catch _ { false }
-}
-
 // Fails as well if the page has a record that no put would have left there.
 fn sound_page(layout: Layout?, number: Size) -> Page {
   page = Pages.read(number)
   for record in page {
     is_stray =
       layout is some(known) and number != reserve and not known.is_home(record.barcode, number)
-    if is_stray or not is_well_formed(record) { fail Damage.page(number) }
+    if is_stray or not record.is_well_formed() { fail Damage.page(number) }
   }
 
   page

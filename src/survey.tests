@@ -19,7 +19,13 @@ test "copies that disagree are damage, and neither is trusted" {
 
 test "a malformed record is damage" {
   var garbled = item(1)
-  garbled.shelf[5] = 'x'
+  match each(0..4) {
+    0 => garbled.barcode[5] = 'x'
+    1 => garbled.aisle[0] = 0
+    2 => garbled.aisle[1] = ' '
+    else => garbled.shelf[5] = 'x'
+  }
+
   expect survey_of([[], [garbled], []]).damage == [:page(1)]
 }
 
