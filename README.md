@@ -89,6 +89,7 @@ agree. `create` writes a sound table, and the plans and growth below keep it so.
   barcode's record has changed.
 - A chain is within the search limit, and no chain has fewer moves. A new record only goes to the
   reserve if no chain is within the limit, and only finds no room if the reserve is full too.
+- Planning only fails if a page can't be read.
 
 **Growth and `load`.** These are about the pages that are written to the new file. They suppose that
 the old table is sound and stays still, and that the new file reads back what was written.

@@ -114,6 +114,7 @@ fn plan_add(layout: Layout, number: Size, record: Record) -> List<Step> {
 
 // The plan is empty if the table doesn't have the barcode.
 pub fn plan_delete(layout: Layout, barcode: Barcode) -> List<Step> {
+  claim if fails { Pages.read failed _ }
   claim every table: List<Page> {
     if succeeds and was_read_from(table) and is_sound(layout, table) {
       is_safe_plan(layout, table, result, barcode, none)
@@ -127,6 +128,7 @@ pub fn plan_delete(layout: Layout, barcode: Barcode) -> List<Step> {
 // A new record goes to one of its pages, by a chain if both are full, and otherwise to the reserve.
 // Returns none if there's no room until the table grows.
 pub fn plan_put(layout: Layout, record: Record) -> List<Step>? {
+  claim if fails { Pages.read failed _ }
   claim every table: List<Page> {
     if succeeds and was_read_from(table) and is_sound(layout, table) and result is some(steps) {
       is_safe_plan(layout, table, steps, record.barcode, record)
