@@ -33,8 +33,11 @@ Build it with `stet build -o cuckoo`. A table lives in a folder, which every com
 | `check` | Looks for damage, even a page that the spare makes up for, and prints counts |
 
 A change is durable when its command exits with 0. The other codes are 1 for a barcode that isn't
-there, 2 for bad input, 3 for a file error and 4 for a damaged table. Commands may run at the same
-time, and lookups carry on during a `load` or growth.
+there, 2 for bad input, 3 for a file error, 4 for a damaged table and 101 if the output couldn't be
+written. Commands may run at the same time, and lookups carry on during a `load` or growth.
+
+A word that begins with a dash may be taken for an option, and `-h` only prints help and exits with
+0. So in a script, write `put -- "$barcode" "$aisle" "$shelf"`, and likewise for `get` and `delete`.
 
 A table with one slot to a page shows a chain, the reserve and growth:
 
@@ -69,7 +72,7 @@ the last one left, so that the spare is blank or the same as its page.
 ## What's proved
 
 In a sound table, each record is on its own pages or in the reserve, no page is overfull, and copies
-agree. `create` writes a sound table, and the plans and growth below keep it so.
+agree. The pages that `create` makes are a sound table, and the plans and growth below keep it so.
 
 **Lookups in the file**
 
@@ -91,8 +94,9 @@ agree. `create` writes a sound table, and the plans and growth below keep it so.
   reserve if no chain is within the limit, and only finds no room if the reserve is full too.
 - Planning only fails if a page can't be read.
 
-**Growth and `load`.** These are about the pages that are written to the new file. They suppose that
-the old table is sound and stays still, and that the new file reads back what was written.
+**Growth and `load`.** These are about the pages that are made for the new table, and not the bytes
+of its file. They suppose that the old table is sound and stays still, and that each new page reads
+back as it was made.
 
 - The doubled table is sound, and has exactly the old one's records, the reserve's included. Its
   other settings are unchanged. Growth never runs out of room for those records, and never carries
@@ -104,7 +108,7 @@ the old table is sound and stays still, and that the new file reads back what wa
 
 - A plan only overwrites a page once the same block has been written to the spare and synced. Each
   write is synced before the next, and before the plan counts as done.
-- A lookup locks the file before it reads. Outside a draft, a block is only written under the file's
+- A lookup takes a lock before it reads. Outside a draft, a block is only written under the file's
   exclusive lock.
 
 ## What's only tested
@@ -113,7 +117,10 @@ the old table is sound and stays still, and that the new file reads back what wa
   takes the table's place. So it's tests that show nothing is lost to a kill, a power cut, a torn
   write or a failed sync, or comes back through damage after one. The faults are simulated, and
   test/kills.py also kills the real program.
-- That the locks are enough to keep the table still for a lookup, a plan or growth.
+- That `create`, growth and `load` write their settings and pages to the new file correctly.
+- That a lookup holds its lock on the table while it reads, and that the locks are enough to keep
+  the table still for a lookup, a plan or growth.
+- That a writer leaves alone a table that's moved into place while it runs.
 - How `put` and `load` string plans and growth together, which is compared with a plain map.
 - `list`, `check`, the command line and what it prints, and that the file's format stays the same.
 
@@ -122,4 +129,5 @@ the old table is sound and stays still, and that the new file reads back what wa
 - Each block's checksum, and each page's number and count of records, on every read. Damage that
   leaves a valid CRC-32C isn't noticed there.
 - `list` and `check` test that each record is well formed and on its own pages, and that copies
-  agree. Lookups and writers rely on that.
+  agree. Lookups and writers rely on that. If the header is lost, `list` can't test which pages are
+  a record's own.
