@@ -12,6 +12,17 @@
   got as far as that page's spare copy, the file looks just as it does after a half-written page. So
   the change then counts as made, as rule 3 allows, though an earlier scan didn't show it. `check`
   reports the page. Refusing the scan instead would make every half-written page an outage.
+- **Should a waiting writer hold new readers back?** It doesn't, so that no scan queues behind a
+  long `list`. But readers that keep overlapping then keep a writer out for as long as they last.
+  Three `check` loops did that on four cores, and so did 32 scanners that were never idle.
+- **Must a page that's whole, but out of date, be noticed?** It isn't. If the disk drops a write, or
+  `cp` copies a table while it's being changed, an old shelf can come back or a record go missing,
+  and `check` passes. Noticing would take a list of each page's version, and so a new file format.
+- **May the last line of a `load` lack its newline?** It may, as in many hand-made files. So if a
+  pipe's writer dies in the middle of `123 7 top`, the shelf is saved as `to`, with exit code 0.
+- **Which invisible characters belong in a barcode?** Control characters are refused, and that
+  includes the GS that scanners send between the fields of some GS1-128 codes. Others, such as a
+  pasted zero-width space, are kept, and make a different barcode that looks the same.
 - **How long are barcodes, aisles and shelves?** The spec doesn't say, but one record can only take
   another's place if all slots are one size. A barcode gets 48 bytes, as the longest GS1-128 needs,
   and an aisle and a shelf get 16 each.
@@ -27,6 +38,7 @@
 5. The chain that makes room is a shortest one within the search limit, and a record only goes to
    the reserve if there's no such chain.
 6. A damaged page is reported. It never passes for a shelf, or for "not found".
+7. Damage to one part of the file never keeps `list` from the records of the rest.
 
 ## Other rules
 
@@ -57,6 +69,5 @@
   was a power cut that tore it.
 - Other damage fails the commands that read that page, including growth and `load`. To rescue the
   rest, `list` it into a new table.
-- A damaged header or a file of the wrong size fails every command, but `list` still prints the
-  records of each whole page. It also carries on past a block that the disk can't read, and then
-  exits with 3, or 4 if it found damage too.
+- A damaged header or a file of the wrong size fails every command, and only `list` gets any records
+  from it. After a block that the disk can't read, `list` exits with 3, or 4 if it found damage too.
