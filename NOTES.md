@@ -2,30 +2,13 @@
 
 ## Open questions about the spec
 
-- **What is "the search limit"?** It's taken to be the most moves that a chain may have, chosen
-  when the table is created. If any chain of that many moves or fewer exists, one is found.
-- **When does the table grow?** It doubles when a record has no chain and the reserve is full, or
-  when someone asks. It never shrinks.
-- **Does "a kill" include a power cut?** It's taken to, since protecting a page write is mostly for
-  that. The disk has to keep what it has synced, and not harm one page while it writes another.
-- **What if a page is damaged after a kill, and before the next writer?** If the killed change had
-  got as far as that page's spare copy, the file looks just as it does after a half-written page. So
-  the change then counts as made, as rule 3 allows, though an earlier scan didn't show it. `check`
-  reports the page. Refusing the scan instead would make every half-written page an outage.
-- **Should a waiting writer hold new readers back?** It doesn't, so that no scan queues behind a
-  long `list`. But readers that keep overlapping then keep a writer out for as long as they last.
-  Three `check` loops did that on four cores, and so did 32 scanners that were never idle.
-- **Must a page that's whole, but out of date, be noticed?** It isn't. If the disk drops a write, or
-  `cp` copies a table while it's being changed, an old shelf can come back or a record go missing,
-  and `check` passes. Noticing would take a list of each page's version, and so a new file format.
-- **May the last line of a `load` lack its newline?** It may, as in many hand-made files. So if a
-  pipe's writer dies in the middle of `123 7 top`, the shelf is saved as `to`, with exit code 0.
-- **Which invisible characters belong in a barcode?** Control characters are refused, and that
-  includes the GS that scanners send between the fields of some GS1-128 codes. Others, such as a
-  pasted zero-width space, are kept, and make a different barcode that looks the same.
-- **How long are barcodes, aisles and shelves?** The spec doesn't say, but one record can only take
-  another's place if all slots are one size. A barcode gets 48 bytes, as the longest GS1-128 needs,
-  and an aisle and a shelf get 16 each.
+- **What's the exit code if a reset's work list can't be written?** It's taken to be 101, as for any
+  lost output, even if the reader only closed its pipe.
+- **Must a work list survive a power cut?** It's handed whole to standard output before the change,
+  but a file behind that isn't synced, and a pipe's reader may never read what it was sent.
+- **When does a reset's turn begin?** Once its whole plan has been read. So a plan that arrives
+  slowly holds up no writer, and it speaks of the table as it is by then.
+- **Which comes first for `list AISLE`, a bad label or damage?** The bad label, as for `get`.
 
 ## Rules that must always hold
 
@@ -39,19 +22,42 @@
    the reserve if there's no such chain.
 6. A damaged page is reported. It never passes for a shelf, or for "not found".
 7. Damage to one part of the file never keeps `list` from the records of the rest.
+8. The work list of a reset that succeeds is exactly the difference between the table before and
+   after it, with each changed item once. All of it is written before the change takes effect.
+9. Whenever a reset is killed or fails, all of it is made or none, and no scan sees part of one.
+10. A preview changes no file.
 
 ## Other rules
 
+- The search limit is the most moves that a chain may have, and is chosen when the table is created.
+  If any chain of that many moves or fewer exists, one is found.
+- The table doubles when a record has no chain and the reserve is full, or when someone asks. It
+  never shrinks.
+- A kill includes a power cut. The disk has to keep what it has synced, and not harm one page while
+  it writes another.
+- If a killed change got as far as a page's spare copy, and that page is damaged before the next
+  writer, the change counts as made, though an earlier scan didn't show it. `check` reports the page.
+- A waiting writer doesn't hold new readers back, so no scan queues behind a long `list`. Readers
+  that keep overlapping keep a writer out for as long as they last.
+- A page that's whole but out of date isn't noticed. If the disk drops a write, or `cp` copies a
+  table while it's being changed, an old shelf can come back or a record go missing, and `check`
+  passes.
+- The last line of a `load` may lack its newline. So if a pipe's writer dies in the middle of
+  `123 7 top`, the shelf is saved as `to`, with exit code 0.
+- Control characters are refused in a barcode, and that includes the GS that scanners send between
+  the fields of some GS1-128 codes. Other invisible characters, such as a zero-width space, are kept,
+  and make a different barcode that looks the same.
+- A barcode has at most 48 bytes, and an aisle and a shelf at most 16 each.
 - Barcodes are compared byte for byte, so leading zeros and case matter, and `list` sorts them as
   bytes. Check digits aren't verified. No field may have a space or a control character.
 - A byte-order mark is dropped from the start of the input. A barcode that still begins with one, as
   where two files were joined, is refused. One that's already in a table is listed, and can be
   deleted.
-- A change whose command was killed or failed may have been made. The next `put`, `delete`, `load`
-  or `grow` settles that for good, even if it changes nothing itself. Until then, a power cut can
-  still undo the change, and damage to its page can still complete it.
-- A duplicate keeps its slot until its barcode is put or deleted, or a chain needs the room. Erasing
-  it then counts as one move.
+- A change whose command was killed or failed may have been made. The next `put`, `delete`, `load`,
+  `reset` or `grow` settles that for good, even if it changes nothing itself. Until then, a power cut
+  can still undo the change, and damage to its page can still complete it.
+- A duplicate keeps its slot until its barcode is put or deleted, a reset changes its place, or a
+  chain needs the room. Erasing it then counts as one move.
 - A record stays in the reserve even if a delete frees a slot for it. Growth places it afresh, and
   it only waits again if it has no chain in the larger table either.
 - In a `load`, a later line replaces an earlier one with the same barcode. `load` and `scan` skip
@@ -59,15 +65,24 @@
 - Writers wait their turn with no time limit, even behind a `load` that's waiting for its input.
 - A writer stays with the folder that it began in, even if that's moved. It refuses a `table` that's
   a symbolic link, though the folder may be one.
-- If another program replaces or changes `table` during growth or a `load`, the command fails with 3
-  and leaves that file alone. It can't see a change in the instant before its own rename, so restore
-  or copy a table under the writers' lock, as in `flock DIR mv backup DIR/table`.
-- Growth and `load` need disk space for the new table beside the old one. After a kill, the next
-  writer removes their unfinished file, table.draft.
+- If another program replaces or changes `table` during growth, a `load` or a `reset`, the command
+  fails with 3 and leaves that file alone. It can't see a change in the instant before its own
+  rename, so restore or copy a table under the writers' lock, as in `flock DIR mv backup DIR/table`.
+- Growth, `load` and a `reset` that changes something need disk space for the new table beside the
+  old one. After a kill, the next writer removes their unfinished file, table.draft.
 - Only the page that was written last can be repaired, which the next writer does. Meanwhile `get`,
-  `scan` and `list` answer from its spare copy, and `check` reports it with exit code 4, even if it
-  was a power cut that tore it.
+  `scan`, `list` and a preview answer from its spare copy, and `check` reports it with exit code 4,
+  even if it was a power cut that tore it.
 - Other damage fails the commands that read that page, including growth and `load`. To rescue the
   rest, `list` it into a new table.
 - A damaged header or a file of the wrong size fails every command, and only `list` gets any records
   from it. After a block that the disk can't read, `list` exits with 3, or 4 if it found damage too.
+- A reset is refused for whatever `list` would report, with the same exit code, even if its plan is
+  only `end`.
+- Aisles and shelves are matched byte for byte, so `07` isn't `7`.
+- A reset prints its work list once the new table is on the disk, and keeps its turn until the list
+  is written. It can still be killed or fail after that, so only exit code 0 vouches for the list.
+- A preview reads as `list` does. It doesn't wait for a `load` or a `reset` that's under way, and it
+  can't foresee a failure to write, such as a full disk.
+- A `scan` that's left running answers each barcode from the table as it is then, so its answers
+  turn from the old places to the new ones when a reset takes effect.
