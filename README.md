@@ -30,6 +30,7 @@ Build it with `stet build -o cuckoo`. A table lives in a folder, which every com
 | `load` | Puts each `BARCODE AISLE SHELF` line of input, all or nothing, by way of a copy of the table |
 | `grow` | Doubles the table now |
 | `list` | Prints every record that isn't damaged, in the form that `load` reads |
+| `list AISLE [SHELF]` | Prints only the records in that place, and exits with 1 if there are none |
 | `check` | Looks for damage, even a page that the spare makes up for, and prints counts |
 
 A change is durable when its command exits with 0. The other codes are 1 for a barcode that isn't

@@ -6,7 +6,7 @@ import ./draft { Draft }
 import ./file_model { are_readers_locked_out }
 import ./layout { Layout, Slots, max_half, max_slots, reserve }
 import ./pages { Damage, Step }
-import ./record { Invalid, Record, parse_barcode, parse_stored_barcode }
+import ./record { Invalid, Record, parse_aisle, parse_barcode, parse_shelf, parse_stored_barcode }
 import ./store
 import ./survey { Survey }
 import ./table_file { TableFile }
@@ -26,7 +26,7 @@ type Command =
   | delete(barcode: Text)  // forget a barcode
   | load  // put each line of standard input, all or nothing
   | grow  // double the table, to empty the reserve
-  | list  // print every record, in order of barcode
+  | list(aisle: Text?, shelf: Text?)  // print every record, or those in one place, by barcode
   | check  // look for damage, and count the records
 
 type PageCount = Int
@@ -141,6 +141,23 @@ fn load(folder: Path) -> u8 {
   0
 }
 
+fn list(folder: Path, aisle: Text?, shelf: Text?) -> u8 {
+  only_aisle = aisle.map(label => parse_aisle(as_typed(label)))
+  only_shelf = shelf.map(label => parse_shelf(as_typed(label)))
+  var survey = store.read_all(folder)
+  if only_aisle is some(label) { survey.records.retain(found => found.aisle == label) }
+  if only_shelf is some(label) { survey.records.retain(found => found.shelf == label) }
+  for found in survey.records { Console.print(found.line()) }
+
+  // Damage may hide what's there, so it never passes for an empty place.
+  exit_code = report_findings(survey)
+  if exit_code == 0 and aisle is not none and survey.records.is_empty() {
+    return io.report(not_found, "cuckoo: nothing is there")
+  }
+
+  exit_code
+}
+
 fn run(folder: Path, command: Command) -> u8 {
   match command {
     :create(options) => store.create(folder, options.layout())
@@ -159,11 +176,7 @@ fn run(folder: Path, command: Command) -> u8 {
     :scan => return scan(folder)
     :load => return load(folder)
     :grow => store.grow(folder)
-    :list => {
-      survey = store.read_all(folder)
-      for found in survey.records { Console.print(found.line()) }
-      return report_findings(survey)
-    }
+    :list(aisle, shelf) => return list(folder, aisle, shelf)
     :check => {
       (layout, survey) = store.check(folder)
       print_counts(layout, survey)

@@ -190,6 +190,34 @@ test "list and check cover the pages and the reserve" {
   })
 }
 
+test "list can show one aisle or one shelf" {
+  with_table("", () => {
+    _ = ok("load", "d 7 A\nc 7 B\nb 8 A\na 7 B\ne 07 B\nf 77 B\n")
+    expect ok("list 7") == "a 7 B\nc 7 B\nd 7 A\n"
+    expect ok("list 7 B") == "a 7 B\nc 7 B\n"
+    expect run_command("db list {each("9", "A", "8 B", "7 b")}") == refusal(1, "nothing is there")
+  })
+}
+
+test "list refuses a bad label" {
+  (place, field) =
+    each(("''", "an aisle"), ("'7 B'", "an aisle"), ("7 12345678901234567", "a shelf"))
+  with_table("", () => {
+    expect run_command("db list {place}")
+      == refusal(2, "{field} must be 1 to 16 bytes of text, with no spaces or control characters")
+  })
+}
+
+test "damage isn't mistaken for an empty place, and doesn't hide the rest of one" {
+  (place, stdout) = each(("1", "b 1 B\n"), ("1 B", "b 1 B\n"), ("1 A", ""), ("9", ""))
+  with_table("--pages 2", () => {
+    _ = ok("load", "a 1 A\nb 1 B\n")
+    flip_byte(3 * 4096 + 16)
+    expect run_command("db list {place}")
+      == CommandResult { ..refusal(4, "page 1 is damaged"), stdout }
+  })
+}
+
 test "list rescues what isn't damaged, and says what is" {
   with_table("--pages 2", () => {
     _ = ok("put a 1 1") + ok("put b 1 1")

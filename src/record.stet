@@ -46,12 +46,12 @@ pub fn parse_barcode(barcode: [u8]) -> Barcode {
   parse_stored_barcode(barcode)
 }
 
+pub fn parse_aisle(aisle: [u8]) -> Label { padded<label_bytes>(aisle) else fail Invalid.aisle }
+
+pub fn parse_shelf(shelf: [u8]) -> Label { padded<label_bytes>(shelf) else fail Invalid.shelf }
+
 pub fn Record.new(barcode: [u8], aisle: [u8], shelf: [u8]) -> Record {
-  Record {
-    barcode: parse_barcode(barcode),
-    aisle: padded<label_bytes>(aisle) else fail Invalid.aisle,
-    shelf: padded<label_bytes>(shelf) else fail Invalid.shelf,
-  }
+  Record { barcode: parse_barcode(barcode), aisle: parse_aisle(aisle), shelf: parse_shelf(shelf) }
 }
 
 // Reads what `line` writes. Any run of spaces or tabs may separate the words.
