@@ -3,6 +3,7 @@ import server/scenarios { read_file_bytes, write_file }
 import ./layout { Half, Layout, Slots }
 import ./pages { Page, Pages, Step }
 import ./record { Record }
+import ./reset_plan { ResetPlan }
 
 pub fn item(n: Int, shelf: Int = 0) -> Record {
   Record("{n}", "A", "{shelf}") catch _ { panic("a number is a valid word") }
@@ -10,6 +11,11 @@ pub fn item(n: Int, shelf: Int = 0) -> Record {
 
 pub fn small_layout(half: Half, slots: Slots, max_moves: u8, seed: u64) -> Layout {
   Layout { half, slots, reserve_slots: 2, max_moves, seed }
+}
+
+pub fn plan_of(text: Str) -> ResetPlan {
+  var lines = text.bytes.split('\n')
+  ResetPlan.read(() => lines.next())
 }
 
 // A table in memory.
