@@ -8,8 +8,9 @@ import ./model {
 }
 import ./pages { Page, Pages, Step, read_page }
 import ./proofs/growth { are_split, can_add, halves_are_homes, splitting_keeps_records }
-import ./record { Record }
+import ./record { Barcode, Record }
 import ./table_file { TableFile }
+import ./work_list { Change }
 
 pub const table_name = "table"
 const draft_name = "table.draft"
@@ -263,12 +264,31 @@ pub fn Draft.put(edit self, folder: io.Folder, record: Record) {
   while not @try_put(record) { self = Draft.doubled(folder, @table) }
 }
 
-// A crash leaves the old table or the whole of this one. `replacing` is how the old one looked
+fn Draft.delete(edit self, barcode: Barcode) {
+  steps = with Pages = self { cuckoo.plan_delete(@table.layout, barcode) }
+  for step in steps { @write(step.number, step.applied_to(@page(step.number))) }
+}
+
+pub fn Draft.apply(edit self, folder: io.Folder, changes: [Change]) {
+  for change in changes {
+    match change.after() {
+      some(record) => @put(folder, record)
+      none => @delete(change.item().barcode)
+    }
+  }
+}
+
+// Does all of publishing that can fail before the rename. `replacing` is how the old table looked
 // before the draft was begun. If another program has changed it since, as by restoring a backup,
 // this fails and leaves it alone.
-pub fn Draft.publish(take self, folder: io.Folder, replacing: io.Stat?) -> TableFile {
+pub fn Draft.prepare(self, folder: io.Folder, replacing: io.Stat?) {
   @table.file.sync()
   if folder.stat(table_name) != replacing { fail folder.error(table_name, :changed) }
+}
+
+// A crash leaves the old table or the whole of this one.
+pub fn Draft.publish(take self, folder: io.Folder, replacing: io.Stat?) -> TableFile {
+  @prepare(folder, replacing)
   folder.rename(draft_name, table_name)
   take @table
 }

@@ -62,6 +62,15 @@ test "a load is all or nothing" {
   })
 }
 
+test "a reset that moves, removes, adds and grows is all or nothing" {
+  with_crowded_table(() => {
+    // The check may run the plan a second time, so each place that it names is filled again.
+    _ = ok("put z 9 Z")
+    plan = "move 1 2\nclear 9\nput d 1 D\nput e 9 E\nput f 6 F\nput g 7 G\nend\n"
+    check_all_or_nothing("db reset", input: plan, reads: ["db list"])
+  })
+}
+
 test "creating a table is all or nothing" {
   scenarios.run(main.main, autostart: false, () => {
     check_all_or_nothing("db create --pages 2 --seed 1", reads: ["db check"])

@@ -7,9 +7,11 @@ import ./file_model { are_readers_locked_out }
 import ./layout { Layout, Slots, max_half, max_slots, reserve }
 import ./pages { Damage, Step }
 import ./record { Invalid, Record, parse_aisle, parse_barcode, parse_shelf, parse_stored_barcode }
+import ./reset_plan { BadPlan, Mistake, ResetPlan, Subject }
 import ./store
 import ./survey { Survey }
 import ./table_file { TableFile }
+import ./work_list { Change, Typos }
 
 // Outside a draft, no command writes a block unless it has locked the readers out.
 claim never uses io.File.write_at except [TableFile.write_synced, draft.begin, Draft.write]
@@ -25,6 +27,7 @@ type Command =
   | scan  // answer each barcode on standard input as it comes
   | delete(barcode: Text)  // forget a barcode
   | load  // put each line of standard input, all or nothing
+  | reset  // carry out the plan on standard input, all or nothing, and print a work list
   | grow  // double the table, to empty the reserve
   | list(aisle: Text?, shelf: Text?)  // print every record, or those in one place, by barcode
   | check  // look for damage, and count the records
@@ -52,6 +55,7 @@ const not_found: u8 = 1
 const bad_input: u8 = 2
 const io_failed: u8 = 3
 const damaged: u8 = 4
+const output_lost: u8 = 101  // The runtime gives the other commands this code.
 
 fn Create.layout(self) -> Layout {
   Layout {
@@ -141,6 +145,25 @@ fn load(folder: Path) -> u8 {
   0
 }
 
+data LostOutput { error: io.Error }
+
+const lines_per_write = 1024
+
+// Unlike a print, this has written everything when it returns.
+fn write_work_list(changes: [Change]) {
+  for batch in changes.chunks(lines_per_write) {
+    lines = batch.map(change => "{change.line()}\n").join("")
+    io.write_stdout(lines) catch error { fail LostOutput { error } }
+  }
+}
+
+fn reset(folder: Path) -> u8 {
+  var input = io.stdin()
+  plan = ResetPlan.read(() => input.read_line()) catch BadPlan(bad) { return report_bad_plan(bad) }
+  store.reset(folder, plan, changes => write_work_list(changes))
+  0
+}
+
 fn list(folder: Path, aisle: Text?, shelf: Text?) -> u8 {
   only_aisle = aisle.map(label => parse_aisle(as_typed(label)))
   only_shelf = shelf.map(label => parse_shelf(as_typed(label)))
@@ -175,6 +198,7 @@ fn run(folder: Path, command: Command) -> u8 {
     }
     :scan => return scan(folder)
     :load => return load(folder)
+    :reset => return reset(folder)
     :grow => store.grow(folder)
     :list(aisle, shelf) => return list(folder, aisle, shelf)
     :check => {
@@ -185,6 +209,39 @@ fn run(folder: Path, command: Command) -> u8 {
   }
 
   0
+}
+
+fn describe_mistake(mistake: Mistake) -> LogLine {
+  match mistake {
+    :malformed => "expected move, clear, put, delete or end, with the right number of words"
+    :field(invalid) => invalid.message
+    :repeated => "an earlier line is about the same barcode, shelf or aisle"
+    :after_end => "nothing may follow end"
+  }
+}
+
+fn report_bad_plan(bad: BadPlan) -> u8 {
+  match bad {
+    :line(number, mistake) =>
+      io.report(bad_input, "cuckoo: line {number}: {describe_mistake(mistake)}")
+    :no_end => io.report(bad_input, "cuckoo: the plan has no end, so it may have been cut short")
+  }
+}
+
+fn describe_typo(subject: Subject) -> Text {
+  match subject {
+    :item(barcode) => "{record.text(barcode)}: not found"
+    :shelf(aisle, shelf) => "nothing is in aisle {record.text(aisle)} on shelf {record.text(shelf)}"
+    :aisle(aisle) => "nothing is in aisle {record.text(aisle)}"
+  }
+}
+
+fn report_typos(typos: Typos) -> u8 {
+  for (number, subject) in typos.lines {
+    io.print_error("cuckoo: line {number}: {describe_typo(subject)}")
+  }
+
+  not_found
 }
 
 fn describe_damage(damage: Damage) -> Text {
@@ -213,12 +270,18 @@ fn report_findings(survey: Survey) -> u8 {
 }
 
 // Returns the work's exit code, or reports its failure and returns the code for that.
-fn reporting(work: fn() -> u8 fails Invalid | io.Error | Damage) -> u8 {
+fn reporting(
+  work: fn() -> u8 fails Invalid | io.Error | Damage | Survey | Typos | LostOutput,
+) -> u8 {
   work() catch e {
     match e {
       Invalid(invalid) => io.report(bad_input, "cuckoo: {invalid.message}")
       io.Error(error) => report_file_error(error)
       Damage(damage) => report_damage(damage)
+      Survey(survey) => report_findings(survey)
+      Typos(typos) => report_typos(typos)
+      LostOutput(lost) =>
+        io.report(output_lost, "cuckoo: the work list was lost, so nothing changed: {lost.error}")
     }
   }
 }

@@ -14,8 +14,10 @@ import ./layout { Layout }
 import ./model { says }
 import ./pages { Damage, Pages, Step }
 import ./record { Barcode, Record }
+import ./reset_plan { ResetPlan }
 import ./survey { Survey }
 import ./table_file { TableFile, file_size, read_header }
+import ./work_list { Change, work_list }
 
 fn table_path(folder: Path) -> Path { "{folder}/{table_name}" }
 
@@ -160,4 +162,31 @@ pub fn delete(folder: Path, barcode: Barcode) -> Bool {
   steps = with Pages = writer.table { cuckoo.plan_delete(writer.table.layout, barcode) }
   writer.run(steps)
   not steps.is_empty()
+}
+
+// Fails with the survey unless the whole table can be read, since what can't might hide an item.
+fn changes_to(table: TableFile, plan: ResetPlan) -> List<Change> {
+  found = with Pages = table { survey.survey(table.layout) }
+  if not found.damage.is_empty() or not found.read_errors.is_empty() { fail found }
+  work_list(plan, found.records)
+}
+
+// Carries out the plan on a copy of the table, as a load does. The copy only takes the table's
+// place once `announce` has accepted the work list.
+pub fn reset<E>(folder: Path, plan: ResetPlan, announce: fn([Change]) fails E) {
+  writer = Writer.open(folder)
+  replacing = writer.table.file.stat()
+  changes = changes_to(writer.table, plan)
+  if changes.is_empty() { return }
+  _ = rebuild(writer.folder, replacing, () => {
+    var staged = Draft.copy_of(writer.folder, writer.table)
+
+    // Additions come last, so they can have the slots that removals free.
+    staged.apply(writer.folder, changes)
+
+    // A full disk may only show at the sync, and should refuse the reset before any work is listed.
+    staged.prepare(writer.folder, replacing)
+    announce(changes)
+    staged
+  })
 }

@@ -14,6 +14,14 @@ pub fn Change.item(self) -> Record {
   }
 }
 
+pub fn Change.after(self) -> Record? {
+  match self {
+    :move(record, aisle, shelf) => Record { ..record, aisle, shelf }
+    :remove(_) => none
+    :add(record) => record
+  }
+}
+
 pub fn Change.line(self) -> Text {
   item = @item()
   (barcode, place) = (text(item.barcode), "{text(item.aisle)} {text(item.shelf)}")

@@ -1,0 +1,121 @@
+// These tests run `reset` through the real main, on a simulated machine.
+import server/scenarios {
+  CommandResult, main_host, read_file_bytes, run_command, start_command, write_file,
+}
+import ./fixtures { flip_byte }
+import ./main
+
+with scenarios
+
+fn ok(arguments: Str, input: Str = "") -> Text {
+  outcome = run_command("db {arguments}", input: input)
+  expect (outcome.exit_code, outcome.stderr) == (0, "")
+  copy outcome.stdout
+}
+
+fn with_records(options: Str, records: Str, scene: fn()) {
+  scenarios.run(main.main, autostart: false, () => {
+    _ = ok("create {options}") + ok("load", records)
+    scene()
+  })
+}
+
+// Expects just these messages, no work list and no change to the files.
+fn expect_refusal(plan: Str, exit_code: Int, messages: [Text]) {
+  before = read_file_bytes("db/table")
+  stderr = messages.map(message => "cuckoo: {message}\n").join("")
+  expect run_command("db reset", input: plan) == CommandResult { exit_code, stderr }
+  expect read_file_bytes("db/table") == before and read_file_bytes("db/table.draft") is none
+}
+
+test "a shop is stocked and rearranged" {
+  with_records("--pages 4 --slots 1 --reserve 1 --seed 20", "", () => {
+    stocking = "put 777 deli top\nput 666 10 A\nput 333 7 B\nput 222 7 B\n"
+      + "put 111 7 A\nput 555 8 C\nput 444 8 A\nput 888 2 A\nend\n"
+    expect ok("reset", stocking)
+      == "add 888 to 2 A\nadd 111 to 7 A\nadd 222 to 7 B\nadd 333 to 7 B\n"
+        + "add 444 to 8 A\nadd 555 to 8 C\nadd 666 to 10 A\nadd 777 to deli top\n"
+
+    expect_refusal("move 7 9\n\nmove 9 A 2 B\nend\n", 1, [
+      "line 3: nothing is in aisle 9 on shelf A",
+    ])
+    expect_refusal("clear 12\nmove 7 B 8 B\nclear 7 B\nend\n", 2, [
+      "line 3: an earlier line is about the same barcode, shelf or aisle",
+    ])
+
+    plan = "put 999 7 A\nmove 7 8\nmove 8 7\nmove 7 B 10 A\nput 333 7 B\n\n"
+      + "clear 8 C\nmove 10 2\ndelete 777\nend\n"
+    work = "move 111 from 7 A to 8 A\nmove 222 from 7 B to 10 A\nmove 444 from 8 A to 7 A\n"
+      + "remove 555 from 8 C\nmove 666 from 10 A to 2 A\nremove 777 from deli top\nadd 999 to 7 A\n"
+    expect ok("reset", plan) == work
+    expect ok("list 7") == "333 7 B\n444 7 A\n999 7 A\n"
+    expect ok("list") == "111 8 A\n222 10 A\n333 7 B\n444 7 A\n666 2 A\n888 2 A\n999 7 A\n"
+  })
+}
+
+test "a plan of end alone succeeds, and one that's cut short anywhere is refused" {
+  with_records("", "a 1 A\n", () => {
+    expect ok("reset", "\u{feff}end\r\n") == ""
+    expect_refusal("clear 1\n", 2, ["the plan has no end, so it may have been cut short"])
+    plan = "clear 1 A\nput b 2 top\nend"
+    for size in 0..plan.size {
+      expect run_command("db reset", input: plan[..size]).exit_code == 2
+    }
+
+    expect ok("list") == "a 1 A\n"
+  })
+}
+
+test "a bad line comes before damage, and damage before typos" {
+  with_records("--pages 2", "a 1 A\nb 2 B\n", () => {
+    plan = "delete c\nmove 2 3\nclear 9\nend\n"
+    expect_refusal(plan, 1, ["line 1: c: not found", "line 3: nothing is in aisle 9"])
+
+    (block, message) = each(
+      (0, "the header is damaged, or the file isn't a table"),
+      (2, "reserve is damaged"),
+      (3, "page 1 is damaged"),
+    )
+    flip_byte(block * 4096 + 16)
+    expect_refusal(plan, 4, [message])
+    expect_refusal("end\n", 4, [message])
+    expect_refusal("{plan}end\n", 2, ["line 5: nothing may follow end"])
+  })
+}
+
+test "a bad line comes before a missing table" {
+  with_records("", "", () => {
+    expect run_command("other reset", input: "clear\nend\n").exit_code == 2
+    expect run_command("other reset", input: "clear 1\nend\n").exit_code == 3
+  })
+}
+
+test "the spare stands in for a damaged page" {
+  with_records("--pages 2", "", () => {
+    _ = ok("put a 1 A")
+    flip_byte(3 * 4096 + 16)
+    expect ok("reset", "move 1 2\nend\n") == "move a from 1 A to 2 A\n"
+    expect ok("check").starts_with("records: 1\n") and ok("get a") == "a 2 A\n"
+  })
+}
+
+test "a full disk refuses a reset before any work is listed" {
+  with_records("", "", () => {
+    _ = ok("put a 1 A")  // Just after a load, the fake disk has yet to free the old table's space.
+    main_host().edit_disk(disk => { disk.free_bytes = 20_000 })
+    outcome = run_command("db reset", input: "clear 1\nend\n")
+    expect (outcome.exit_code, outcome.stdout) == (3, "")
+    expect ok("list") == "a 1 A\n" and read_file_bytes("db/table.draft") is none
+  })
+}
+
+test "nothing changes if the work list can't be written" {
+  with_records("", "a 1 A\n", () => {
+    resetter = start_command("db reset", has_piped_output: true)
+    resetter.close_output()
+    resetter.type_text("clear 1\nend\n")
+    resetter.close_input()
+    expect resetter.wait_for_exit(1s) == 101
+    expect ok("list") == "a 1 A\n" and read_file_bytes("db/table.draft") is none
+  })
+}
