@@ -28,17 +28,20 @@ Build it with `stet build -o cuckoo`. A table lives in a folder, which every com
 | `scan` | Answers each line of input at once: the record, `BARCODE ?` if there's none, or `!` after an error |
 | `delete BARCODE` | Removes a record |
 | `load` | Puts each `BARCODE AISLE SHELF` line of input, all or nothing, by way of a copy of the table |
+| `reset` | Carries out a plan from its input as one change, and prints a work list. `--preview` changes nothing |
 | `grow` | Doubles the table now |
 | `list` | Prints every record that isn't damaged, in the form that `load` reads |
 | `list AISLE [SHELF]` | Prints only the records in that place, and exits with 1 if there are none |
 | `check` | Looks for damage, even a page that the spare makes up for, and prints counts |
 
 A change is durable when its command exits with 0. The other codes are 1 for a barcode that isn't
-there, 2 for bad input, 3 for a file error, 4 for a damaged table and 101 if the output couldn't be
-written. Commands may run at the same time, and lookups carry on during a `load` or growth.
+there or an empty place, 2 for bad input, 3 for a file error, 4 for a damaged table and 101 if the
+output couldn't be written. Commands may run at the same time, and lookups carry on during a `load`,
+a `reset` or growth.
 
 A word that begins with a dash may be taken for an option, and `-h` only prints help and exits with
-0. So in a script, write `put -- "$barcode" "$aisle" "$shelf"`, and likewise for `get` and `delete`.
+0. So in a script, write `put -- "$barcode" "$aisle" "$shelf"`, and likewise for `get`, `delete` and
+`list`.
 
 A table with one slot to a page shows a chain, the reserve and growth:
 
@@ -55,8 +58,37 @@ A table with one slot to a page shows a chain, the reserve and growth:
     page 5: add f
 
 With five million records in the system's cache, a scan took 8 µs, a `load` of them all 33 s, and
-doubling their 512 MB file 2 s. Only `list` and `check` hold the records in memory, at about 170
-bytes each.
+doubling their 512 MB file 2 s. Only `list`, `check` and `reset` hold the records in memory, at about
+170 bytes each. A `reset` holds its plan and its work list too.
+
+## Resetting aisles
+
+A plan has these lines in any order, and then `end`. They all speak of the table as it was before,
+and each item follows its barcode's line, or else its shelf's, or else its aisle's.
+
+    move AISLE NEW_AISLE                    each item keeps its shelf
+    move AISLE SHELF NEW_AISLE NEW_SHELF
+    clear AISLE [SHELF]                     removes its items
+    put BARCODE AISLE SHELF
+    delete BARCODE
+
+The work list has a line for each item whose place changes. Moves and removals come by their old
+place and then additions by their new one, with numbered aisles and shelves first, by value.
+
+    $ printf 'move 7 12\nmove 12 7\nclear 3\nput 555 3 A\nend\n' | ./cuckoo shop reset
+    remove 96385074 from 3 A
+    move 0012345678905 from 7 B to 12 B
+    move 4006381333931 from 12 top to 7 top
+    add 555 to 3 A
+
+The list is written before the change takes effect, so only hand it out after exit code 0. After a
+kill or a file error, see by `list` whether the reset was made, since a second swap undoes the first.
+
+A plan is refused with 2 for a bad or repeated line or a missing `end`, or else with 4 for any damage
+or 3 for a file error, or else with 1 if a line names an empty place or deletes an absent barcode.
+
+A plan of 100,000 lines that moved nearly all of a million records took 6 s, about as long as
+loading them, and 340 MB.
 
 ## How it's built
 

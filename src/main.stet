@@ -27,7 +27,7 @@ type Command =
   | scan  // answer each barcode on standard input as it comes
   | delete(barcode: Text)  // forget a barcode
   | load  // put each line of standard input, all or nothing
-  | reset  // carry out the plan on standard input, all or nothing, and print a work list
+  | reset(Reset)  // carry out the plan on standard input, all or nothing, and print a work list
   | grow  // double the table, to empty the reserve
   | list(aisle: Text?, shelf: Text?)  // print every record, or those in one place, by barcode
   | check  // look for damage, and count the records
@@ -47,9 +47,14 @@ data Put {
   explain: Bool,  // print the page writes, in order
 }
 
+data Reset {
+  preview: Bool,  // print the work list, but change nothing
+}
+
 Options is cli.Cli { folder as "DIR", command as "COMMAND" }
 Create is cli.Cli { pages as "--pages N" }
 Put is cli.Cli { explain as "-e --explain" }
+Reset is cli.Cli
 
 const not_found: u8 = 1
 const bad_input: u8 = 2
@@ -157,10 +162,15 @@ fn write_work_list(changes: [Change]) {
   }
 }
 
-fn reset(folder: Path) -> u8 {
+fn reset(folder: Path, is_preview: Bool) -> u8 {
   var input = io.stdin()
   plan = ResetPlan.read(() => input.read_line()) catch BadPlan(bad) { return report_bad_plan(bad) }
-  store.reset(folder, plan, changes => write_work_list(changes))
+  if is_preview {
+    write_work_list(store.preview(folder, plan))
+  } else {
+    store.reset(folder, plan, changes => write_work_list(changes))
+  }
+
   0
 }
 
@@ -198,7 +208,7 @@ fn run(folder: Path, command: Command) -> u8 {
     }
     :scan => return scan(folder)
     :load => return load(folder)
-    :reset => return reset(folder)
+    :reset(options) => return reset(folder, options.preview)
     :grow => store.grow(folder)
     :list(aisle, shelf) => return list(folder, aisle, shelf)
     :check => {

@@ -20,10 +20,11 @@ fn with_records(options: Str, records: Str, scene: fn()) {
   })
 }
 
-// Expects just these messages, no work list and no change to the files.
+// Expects just these messages, no work list and no change to the files, with or without --preview.
 fn expect_refusal(plan: Str, exit_code: Int, messages: [Text]) {
   before = read_file_bytes("db/table")
   stderr = messages.map(message => "cuckoo: {message}\n").join("")
+  expect run_command("db reset --preview", input: plan) == CommandResult { exit_code, stderr }
   expect run_command("db reset", input: plan) == CommandResult { exit_code, stderr }
   expect read_file_bytes("db/table") == before and read_file_bytes("db/table.draft") is none
 }
@@ -47,6 +48,7 @@ test "a shop is stocked and rearranged" {
       + "clear 8 C\nmove 10 2\ndelete 777\nend\n"
     work = "move 111 from 7 A to 8 A\nmove 222 from 7 B to 10 A\nmove 444 from 8 A to 7 A\n"
       + "remove 555 from 8 C\nmove 666 from 10 A to 2 A\nremove 777 from deli top\nadd 999 to 7 A\n"
+    expect ok("reset --preview", plan) == work
     expect ok("reset", plan) == work
     expect ok("list 7") == "333 7 B\n444 7 A\n999 7 A\n"
     expect ok("list") == "111 8 A\n222 10 A\n333 7 B\n444 7 A\n666 2 A\n888 2 A\n999 7 A\n"
@@ -99,6 +101,17 @@ test "the spare stands in for a damaged page" {
   })
 }
 
+test "a preview doesn't even repair a page or remove an old draft" {
+  with_records("--pages 2", "", () => {
+    _ = ok("put a 1 A")
+    flip_byte(3 * 4096 + 16)
+    write_file("db/table.draft", "unfinished")
+    before = [read_file_bytes("db/table"), read_file_bytes("db/table.draft")]
+    expect ok("reset --preview", "move 1 2\nend\n") == "move a from 1 A to 2 A\n"
+    expect [read_file_bytes("db/table"), read_file_bytes("db/table.draft")] == before
+  })
+}
+
 test "a full disk refuses a reset before any work is listed" {
   with_records("", "", () => {
     _ = ok("put a 1 A")  // Just after a load, the fake disk has yet to free the old table's space.
@@ -111,7 +124,7 @@ test "a full disk refuses a reset before any work is listed" {
 
 test "nothing changes if the work list can't be written" {
   with_records("", "a 1 A\n", () => {
-    resetter = start_command("db reset", has_piped_output: true)
+    resetter = start_command(each("db reset", "db reset --preview"), has_piped_output: true)
     resetter.close_output()
     resetter.type_text("clear 1\nend\n")
     resetter.close_input()

@@ -190,3 +190,12 @@ pub fn reset<E>(folder: Path, plan: ResetPlan, announce: fn([Change]) fails E) {
     staged
   })
 }
+
+// The work list that `reset` would announce. It only reads, so it leaves recovery to the next
+// writer.
+pub fn preview(folder: Path, plan: ResetPlan) -> List<Change> {
+  // Opened through its folder, as by a writer, a table that's a link is refused here too.
+  file = io.Folder.open_to_read(folder).open(table_name)
+  file.lock(shared: true)
+  changes_to(TableFile.open(file), plan)
+}
