@@ -1,4 +1,5 @@
 // These tests run `reset` through the real main, on a simulated machine.
+import random
 import server/scenarios {
   CommandResult, main_host, read_file_bytes, run_command, start_command, write_file,
 }
@@ -130,5 +131,119 @@ test "nothing changes if the work list can't be written" {
     resetter.close_input()
     expect resetter.wait_for_exit(1s) == 101
     expect ok("list") == "a 1 A\n" and read_file_bytes("db/table.draft") is none
+  })
+}
+
+// The rest is a slow model, which works on plain words. Each of these is in the work list's order.
+const barcodes: List<Text> = ["1", "10", "2", "3", "A", "a", "b", "c", "d", "e"]
+const labels: List<Text> = ["02", "2", "10", "A"]
+
+type Words = List<Text>
+type Shop = Map<Text, (Text, Text)>
+
+fn place_after(plan: [Words], shop: Shop, barcode: Str) -> (Text, Text)? {
+  for words in plan {
+    if words[0] == "put" and words[1] == barcode { return (words[2], words[3]) }
+    if words[0] == "delete" and words[1] == barcode { return none }
+  }
+
+  (aisle, shelf) = try shop.get(barcode)
+  for words in plan.filter(line => line[1] == aisle and line.get(2) == shelf) {
+    if words is ["move", _, _, new_aisle, new_shelf] { return (new_aisle, new_shelf) }
+    if words is ["clear", _, _] { return none }
+  }
+
+  for words in plan.filter(line => line[1] == aisle) {
+    if words is ["move", _, new_aisle] { return (new_aisle, shelf) }
+    if words is ["clear", _] { return none }
+  }
+
+  (aisle, shelf)
+}
+
+fn is_typo(words: Words, shop: Shop) -> Bool {
+  match words {
+    ["delete", barcode] => not shop.has(barcode)
+    ["move", aisle, _] | ["clear", aisle] => shop.all((_, place) => place.0 != aisle)
+    ["move", aisle, shelf, _, _] | ["clear", aisle, shelf] =>
+      shop.all((_, place) => place.0 != aisle or place.1 != shelf)
+    else => false
+  }
+}
+
+fn difference(before: Shop, after: Shop) -> Text {
+  var carried = "", added = ""
+  for aisle in labels {
+    for shelf in labels {
+      for barcode in barcodes {
+        if before.get(barcode) == (aisle, shelf) and after.get(barcode) != (aisle, shelf) {
+          carried += match after.get(barcode) {
+            some(to) => "move {barcode} from {aisle} {shelf} to {to.0} {to.1}\n"
+            none => "remove {barcode} from {aisle} {shelf}\n"
+          }
+        } else if not before.has(barcode) and after.get(barcode) == (aisle, shelf) {
+          added += "add {barcode} to {aisle} {shelf}\n"
+        }
+      }
+    }
+  }
+
+  carried + added
+}
+
+fn listing(shop: Shop) -> Text {
+  barcodes.filter_map(code => shop.get(code).map(at => "{code} {at.0} {at.1}\n")).join("")
+}
+
+fn pick(edit rng: random.Rng, words: [Text]) -> Text { words[rng.below(words.size)] }
+
+// No two of its lines are about the same thing.
+fn random_plan(edit rng: random.Rng) -> List<Words> {
+  var lines = Map<Text, Words>()
+  for _ in 0..rng.below(16) {
+    barcode = pick(edit rng, barcodes)
+    (aisle, shelf) = (pick(edit rng, labels), pick(edit rng, labels))
+    (new_aisle, new_shelf) = (pick(edit rng, labels), pick(edit rng, labels))
+    match rng.below(12) {
+      0 | 1 => lines["aisle {aisle}"] = ["move", aisle, new_aisle]
+      2 => lines["aisle {aisle}"] = ["clear", aisle]
+      3 | 4 => lines["shelf {aisle} {shelf}"] = ["move", aisle, shelf, new_aisle, new_shelf]
+      5 => lines["shelf {aisle} {shelf}"] = ["clear", aisle, shelf]
+      6 => lines["item {barcode}"] = ["delete", barcode]
+      else => lines["item {barcode}"] = ["put", barcode, aisle, shelf]
+    }
+  }
+
+  lines.values()
+}
+
+test "resets agree with a slow model, and each work list is the difference it made" (seed: u64) {
+  var rng = random.new(seed), shop = Shop()
+  with_records("--pages 2 --slots {rng.between(1, 2)} --reserve 2 --seed {seed}", "", () => {
+    for _ in 0..8 {
+      var plan = random_plan(edit rng)
+      if rng.below(4) > 0 { plan.retain(words => not is_typo(words, shop)) }
+      input = plan.map(words => "{words.join(" ")}\n").join("") + "end\n"
+      preview = run_command("db reset --preview", input: input)
+      outcome = run_command("db reset", input: input)
+      expect preview == outcome
+      for i, words in plan {
+        expect outcome.stderr.contains("line {i + 1}:") == is_typo(words, shop)
+      }
+
+      if plan.any(words => is_typo(words, shop)) {
+        expect (outcome.exit_code, outcome.stdout) == (1, "")
+      } else {
+        var after = Shop()
+        for barcode in barcodes {
+          if place_after(plan, shop, barcode) is some(place) { after[barcode] = place }
+        }
+
+        expect outcome == CommandResult { stdout: difference(shop, after) }
+        shop = after
+      }
+
+      expect ok("list") == listing(shop)
+    }
   })
 }
