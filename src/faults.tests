@@ -71,6 +71,41 @@ test "a reset that moves, removes, adds and grows is all or nothing" {
   })
 }
 
+test "a broken reset has only taken effect if it wrote its whole work list" {
+  with_crowded_table(() => {
+    outcome = simulate(() => run_command("db reset", input: "move 1 2\nmove 2 1\nclear 3\nend\n"))
+    if each(true, false) { power_loss() }
+    listed = ok("list")
+    if outcome.exit_code == 0 or listed != "a 1 A\nb 2 B\nc 3 C\n" {
+      expect listed == "a 2 A\nb 1 B\n"
+      expect outcome.stdout == "move a from 1 A to 2 A\nmove b from 2 B to 1 B\nremove c from 3 C\n"
+    }
+  })
+}
+
+test "a reset lists a duplicate once, and leaves no copy in its old place" {
+  (plan, work, after) = each(
+    ("clear 1\nmove 3 9\nend", "remove a from 1 A\nmove c from 3 C to 9 C\n", "a ?\nc 9 C\n"),
+    ("move 1 9\nclear 3\nend", "move a from 1 A to 9 A\nremove c from 3 C\n", "a 9 A\nc ?\n"),
+  )
+  with_crowded_table(() => {
+    _ = simulate(() => run_command("db put d 4 D"))
+    expect ok("reset --preview", plan) == work and ok("reset", plan) == work
+    _ = ok("check")
+    expect run_command("db scan", input: "a\nc\n").stdout == after
+  })
+}
+
+test "a page that the disk can't read never passes for an empty one in a reset" {
+  with_crowded_table(() => {
+    (command, failing) = (each("db reset", "db reset --preview"), each(0..40))
+    main_host().edit_disk(disk => { disk.failing_calls = [failing] })
+    outcome = run_command(command, input: "clear 1\nput c 9 Z\nend\n")
+    expect outcome.exit_code == 3
+      or outcome == CommandResult { stdout: "remove a from 1 A\nmove c from 3 C to 9 Z\n" }
+  })
+}
+
 test "creating a table is all or nothing" {
   scenarios.run(main.main, autostart: false, () => {
     check_all_or_nothing("db create --pages 2 --seed 1", reads: ["db check"])
@@ -124,14 +159,16 @@ test "a put that follows broken growth survives a power cut" {
 }
 
 // The chain moves c from the page that a lookup reads second to the one that it reads first.
-table Racer | arguments: Str | input: Str {
-  chain     | "db put d 4 D" | ""
-  update    | "db put c 9 Z" | ""
-  delete    | "db delete c"  | ""
-  grow      | "db grow"      | ""
-  load      | "db load"      | "c 8 Y\ne 5 E\n"
-  get       | "db get c"     | ""
-  list      | "db list"      | ""
+table Racer | arguments: Str       | input: Str {
+  chain     | "db put d 4 D"       | ""
+  update    | "db put c 9 Z"       | ""
+  delete    | "db delete c"        | ""
+  grow      | "db grow"            | ""
+  load      | "db load"            | "c 8 Y\ne 5 E\n"
+  reset     | "db reset"           | "move 1 3\nmove 3 1\nend\n"
+  preview   | "db reset --preview" | "clear 3\nend\n"
+  get       | "db get c"           | ""
+  list      | "db list"            | ""
 }
 
 test "two commands at once act as if one ran after the other" {
@@ -168,11 +205,12 @@ test "three writers and a scanner share a table that has to grow" {
 }
 
 // Each of these is for the crowded table once it has d and e.
-table Change | arguments: Str | input: Str | after: Str {
-  update     | "put a 9 Z"    | ""         | "a 9 Z\nb 2 B\nc 3 C\nd 4 D\ne 5 E\n"
-  delete     | "delete a"     | ""         | "b 2 B\nc 3 C\nd 4 D\ne 5 E\n"
-  growth     | "put f 6 F"    | ""         | "a 1 A\nb 2 B\nc 3 C\nd 4 D\ne 5 E\nf 6 F\n"
-  load       | "load"         | "f 6 F\n"  | "a 1 A\nb 2 B\nc 3 C\nd 4 D\ne 5 E\nf 6 F\n"
+table Change | arguments: Str | input: Str       | after: Str {
+  update     | "put a 9 Z"    | ""               | "a 9 Z\nb 2 B\nc 3 C\nd 4 D\ne 5 E\n"
+  delete     | "delete a"     | ""               | "b 2 B\nc 3 C\nd 4 D\ne 5 E\n"
+  growth     | "put f 6 F"    | ""               | "a 1 A\nb 2 B\nc 3 C\nd 4 D\ne 5 E\nf 6 F\n"
+  load       | "load"         | "f 6 F\n"        | "a 1 A\nb 2 B\nc 3 C\nd 4 D\ne 5 E\nf 6 F\n"
+  reset      | "reset"        | "put f 6 F\nend" | "a 1 A\nb 2 B\nc 3 C\nd 4 D\ne 5 E\nf 6 F\n"
 }
 
 const more_than_any_change_makes = 150  // File operations, that is.
@@ -222,7 +260,7 @@ test "a writer changes nothing in a folder but the one whose turn it has" {
         expect (exit_code, current) == match change {
           :update => (0, "a 9 Z\nkept 0 K\n")
           :delete => (1, "kept 0 K\n")
-          :growth | :load => (0, "f 6 F\nkept 0 K\n")
+          :growth | :load | :reset => (0, "f 6 F\nkept 0 K\n")
         }
       }
     },
