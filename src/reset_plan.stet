@@ -2,6 +2,7 @@
 import ./record {
   Barcode, Invalid, Label, Record, parse_aisle, parse_barcode, parse_shelf, parse_stored_barcode,
 }
+import ./reset_model { fate }
 
 // What a line speaks of, in the table as it was before the reset.
 pub type Subject = item(Barcode) | shelf(Label, Label) | aisle(Label)
@@ -72,6 +73,8 @@ pub fn subjects_of(record: Record) -> [Subject; 3] {
 
 // What a record of the table becomes, which is none if it's removed.
 pub fn ResetPlan.outcome(self, record: Record) -> Record? {
+  claim result == fate(self, record)
+
   for subject in subjects_of(record) {
     line = @lines.get(subject) else continue
     return match line.action {

@@ -1,6 +1,7 @@
 // What a reset changes. The same list is printed for the stockers and applied to the table.
 import ./record { Barcode, Label, Record, text, word }
-import ./reset_plan { Line, ResetPlan, Subject, subjects_of }
+import ./reset_model { has_each_item_once, is_addition, is_present, is_typo, is_work, takes_in }
+import ./reset_plan { ResetPlan, Subject, subjects_of }
 
 pub type Change = move(Record, aisle: Label, shelf: Label) | remove(Record) | add(Record)
 
@@ -43,8 +44,33 @@ fn Change.order(self) -> (Bool, Int, Label, Int, Label, Barcode) {
 
 // `records` are all of the table's, with no duplicates.
 pub fn work_list(plan: ResetPlan, records: [Record]) -> List<Change> {
+  claim if succeeds {
+    every change: Change { result.has(change) == is_work(plan, records, change) }
+  }
+
+  claim if succeeds and records.all_distinct(record => record.barcode) {
+    has_each_item_once(result)
+  }
+
+  claim fails == any subject, line in plan.lines { is_typo(records, subject, line) }
+
+  // No item is lost unless a line clears its place or deletes it.
+  claim every record: Record {
+    if succeeds and result.has(:remove(record)) {
+      any subject, line in plan.lines { takes_in(subject, record) and line.action == :remove }
+    }
+  }
+
   var changes = additions(plan, records)
-  for record in records {
+  for done, record in records {
+    invariant every change: Change {
+      changes.has(change)
+        == (is_work(plan, records, change)
+          and (change is :add(_) or records[..done].has(change.item())))
+    }
+
+    invariant if records.all_distinct(each => each.barcode) { has_each_item_once(changes) }
+
     match plan.outcome(record) {
       none => changes.push(:remove(record))
       some(moved) => if moved != record { changes.push(:move(record, moved.aisle, moved.shelf)) }
@@ -57,9 +83,26 @@ pub fn work_list(plan: ResetPlan, records: [Record]) -> List<Change> {
 
 // A line that matches no record adds one if it's a `put`, and is otherwise a typo.
 fn additions(plan: ResetPlan, records: [Record]) -> List<Change> {
+  claim if succeeds {
+    every change: Change {
+      result.has(change) == (change is :add(record) and is_addition(plan, records, record))
+    }
+  }
+
+  claim if succeeds { has_each_item_once(result) }
+  claim fails == any subject, line in plan.lines { is_typo(records, subject, line) }
+
   matched = matched_subjects(plan, records)
   var changes = List<Change>(), typos = List<(Int, Subject)>()
   for subject, line in plan.lines {
+    invariant has_each_item_once(changes)
+    invariant every change: Change {
+      changes.has(change)
+        == (change is :add(record)
+          and is_addition(plan, records, record)
+          and not _rest.has(:item(record.barcode)))
+    }
+
     if matched.has(subject) { continue }
     if subject is :item(barcode) and line.action is :to_shelf(aisle, shelf) {
       changes.push(:add(Record { barcode, aisle, shelf }))
@@ -74,6 +117,10 @@ fn additions(plan: ResetPlan, records: [Record]) -> List<Change> {
 
 // The plan's subjects that take in some record, even one that follows a narrower line.
 fn matched_subjects(plan: ResetPlan, records: [Record]) -> Set<Subject> {
+  claim every subject: Subject {
+    result.has(subject) == (plan.lines.has(subject) and is_present(records, subject))
+  }
+
   var matched = Set<Subject>()
   for record in records {
     for subject in subjects_of(record) {
