@@ -9,6 +9,7 @@ import ./model {
 import ./pages { Page, Pages, Step, read_page }
 import ./proofs/growth { are_split, can_add, halves_are_homes, splitting_keeps_records }
 import ./record { Barcode, Record }
+import ./reset_model { has_each_item_once }
 import ./table_file { TableFile }
 import ./work_list { Change }
 
@@ -19,6 +20,8 @@ const draft_name = "table.draft"
 pub type Draft { table: TableFile, pages: ProofOnly<List<Page>> = proof_only([]) }
 
 spec fn Draft.is_sound(self) -> Bool { is_sound(@table.layout, @pages) }
+
+spec fn Draft.has(self, record: Record) -> Bool { stores(@table.layout, @pages, record) }
 
 // Each read of a draft has given the page that was last written there.
 spec fn drafts_read_back() -> Bool {
@@ -223,6 +226,7 @@ fn Draft.plan_put(self, record: Record) -> List<Step>? {
 fn Draft.try_put(edit self, record: Record) -> Bool {
   claim never uses files except [Draft.page, Draft.write]
   claim @table.layout == old @table.layout
+  claim if succeeds and not result { @pages == old @pages }
   claim if succeeds and drafts_read_back() and (old self).is_sound() and result {
     is_update(@table.layout, old @pages, @pages, record.barcode, record)
   }
@@ -260,21 +264,93 @@ fn Draft.try_put(edit self, record: Record) -> Bool {
   true
 }
 
+fn Draft.grown(self, folder: io.Folder) -> Draft { Draft.doubled(folder, @table) }
+
+// Drafts have read back, and each that grew has kept its records, as `doubled` proves of one that
+// reads back.
+spec fn drafts_are_faithful() -> Bool {
+  drafts_read_back()
+    and every Draft.grown(draft, _) returned larger {
+      if draft.is_sound() {
+        larger.is_sound() and every record: Record { larger.has(record) == draft.has(record) }
+      }
+    }
+}
+
 pub fn Draft.put(edit self, folder: io.Folder, record: Record) {
-  while not @try_put(record) { self = Draft.doubled(folder, @table) }
+  claim if succeeds and drafts_are_faithful() and (old self).is_sound() {
+    @is_sound() and every other: Record {
+      @has(other)
+        == if other.barcode == record.barcode { other == record } else { (old self).has(other) }
+    }
+  }
+
+  while not @try_put(record) {
+    invariant if drafts_are_faithful() and (old self).is_sound() {
+      @is_sound() and every other: Record { @has(other) == (old self).has(other) }
+    }
+
+    self = @grown(folder)
+  }
+}
+
+fn Draft.plan_delete(self, barcode: Barcode) -> List<Step> {
+  claim every read_page(number) returned page {
+    page == page_of(@pages, number) or not drafts_read_back()
+  }
+
+  with Pages = self { cuckoo.plan_delete(@table.layout, barcode) }
 }
 
 fn Draft.delete(edit self, barcode: Barcode) {
-  steps = with Pages = self { cuckoo.plan_delete(@table.layout, barcode) }
-  for step in steps { @write(step.number, step.applied_to(@page(step.number))) }
+  claim @table.layout == old @table.layout
+  claim if succeeds and drafts_read_back() and (old self).is_sound() {
+    is_update(@table.layout, old @pages, @pages, barcode, none)
+  }
+
+  steps = @plan_delete(barcode)
+  spec start = @pages
+  for done, step in steps {
+    invariant if drafts_read_back() and is_sound(@table.layout, start) {
+      if done == steps.size {
+        is_update(@table.layout, start, @pages, barcode, none)
+      } else {
+        has_same_records(@table.layout, start, @table.layout, @pages)
+          and is_safe_plan(@table.layout, @pages, steps[done..], barcode, none)
+      }
+    }
+
+    @write(step.number, step.applied_to(@page(step.number)))
+  }
 }
 
 pub fn Draft.apply(edit self, folder: io.Folder, changes: [Change]) {
-  for change in changes {
+  // Each item on the list ends up where the list says, and no other item changes.
+  claim if succeeds
+      and drafts_are_faithful()
+      and (old self).is_sound()
+      and has_each_item_once(changes) {
+    @is_changed_from(old self, changes)
+  }
+
+  for done, change in changes {
+    invariant if drafts_are_faithful() and (old self).is_sound() and has_each_item_once(changes) {
+      @is_changed_from(old self, changes[..done])
+    }
+
     match change.after() {
       some(record) => @put(folder, record)
       none => @delete(change.item().barcode)
     }
+  }
+}
+
+spec fn Draft.is_changed_from(self, start: Draft, changes: [Change]) -> Bool {
+  @is_sound() and every record: Record {
+    @has(record)
+      == ((any change in changes { change.after() == record })
+        or (start.has(record)
+          and every change in changes { change.item().barcode != record.barcode }))
   }
 }
 
