@@ -156,6 +156,8 @@ const lines_per_write = 1024
 
 // Unlike a print, this has written everything when it returns.
 fn write_work_list(changes: [Change]) {
+  claim if succeeds { io.write_stdout never failed }
+
   for batch in changes.chunks(lines_per_write) {
     lines = batch.map(change => "{change.line()}\n").join("")
     io.write_stdout(lines) catch error { fail LostOutput { error } }
@@ -163,6 +165,15 @@ fn write_work_list(changes: [Change]) {
 }
 
 fn reset(folder: Path, is_preview: Bool) -> u8 {
+  claim never uses files except [files.read, store.preview, store.reset]
+  claim if is_preview { store.reset never called }
+
+  // The table is only replaced once the very list that was applied to its copy has been written.
+  claim before io.Folder.rename(_, _, _, _) {
+    Draft.apply.calls.size == 1
+      and any Draft.apply(_, _, applied) returned _ { write_work_list(applied) returned _ }
+  }
+
   var input = io.stdin()
   plan = ResetPlan.read(() => input.read_line()) catch BadPlan(bad) { return report_bad_plan(bad) }
   if is_preview {

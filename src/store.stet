@@ -174,6 +174,18 @@ fn changes_to(table: TableFile, plan: ResetPlan) -> List<Change> {
 // Carries out the plan on a copy of the table, as a load does. The copy only takes the table's
 // place once `announce` has accepted the work list.
 pub fn reset<E>(folder: Path, plan: ResetPlan, announce: fn([Change]) fails E) {
+  // Once it has settled what the last writer left, it only changes the table by one rename.
+  claim never uses files except [
+    files.read,
+    Writer.open,
+    draft.begin,
+    draft.discard,
+    Draft.write,
+    io.File.sync,
+    io.Folder.rename,
+  ]
+  claim io.Folder.rename.calls.size <= 1
+
   writer = Writer.open(folder)
   replacing = writer.table.file.stat()
   changes = changes_to(writer.table, plan)
@@ -194,6 +206,8 @@ pub fn reset<E>(folder: Path, plan: ResetPlan, announce: fn([Change]) fails E) {
 // The work list that `reset` would announce. It only reads, so it leaves recovery to the next
 // writer.
 pub fn preview(folder: Path, plan: ResetPlan) -> List<Change> {
+  claim never uses files except [files.read, io.File.lock]
+
   // Opened through its folder, as by a writer, a table that's a link is refused here too.
   file = io.Folder.open_to_read(folder).open(table_name)
   file.lock(shared: true)
