@@ -77,8 +77,7 @@
   rest, `list` it into a new table.
 - A damaged header or a file of the wrong size fails every command, and only `list` gets any records
   from it. After a block that the disk can't read, `list` exits with 3, or 4 if it found damage too.
-- A reset is refused for whatever `list` would report, with the same exit code, even if its plan is
-  only `end`.
+- A reset is refused for any damage that `list` would report, even if its plan is only `end`.
 - Aisles and shelves are matched byte for byte, so `07` isn't `7`.
 - A reset prints its work list once the new table is on the disk, and keeps its turn until the list
   is written. It can still be killed or fail after that, so only exit code 0 vouches for the list.

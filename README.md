@@ -99,8 +99,9 @@ the last one left, so that the spare is blank or the same as its page.
 - src/cuckoo.stet looks barcodes up and plans changes, and src/chain.stet searches for chains.
 - src/table_file.stet writes a plan one protected page at a time, and src/draft.stet builds whole
   new tables. src/store.stet holds the locks.
-- src/model.stet and src/file_model.stet define the terms of the claims, and src/proofs/ has the
-  lemmas.
+- src/reset_plan.stet reads a reset's plan, and src/work_list.stet works out what it changes.
+- src/model.stet, src/file_model.stet and src/reset_model.stet define the terms of the claims, and
+  src/proofs/ has the lemmas.
 
 ## What's proved
 
@@ -137,6 +138,20 @@ back as it was made.
 - A `load` starts from an exact copy. Putting a record into that leaves it sound, with that record
   and no change to any other barcode.
 
+**Resets,** given the plan's lines and the table's records, each once
+
+- The work list has just the changes that the plan calls for, and no item twice. An item follows its
+  barcode's line, else its shelf's, else its aisle's, and isn't listed if it stays where it is.
+- No item is removed unless a line deletes it or clears its place.
+- The plan is refused for a typo just if a `move`, `clear` or `delete` names something that's absent.
+- Applying a work list to a sound copy of the table leaves it sound, with each listed item where the
+  list says and no other changed. This supposes that the copy's pages read back, and that each
+  doubling keeps its records, which is proved separately above.
+- Once it has settled what the last writer left, a reset writes only to drafts, and renames at most
+  once. It only renames after the call that writes the applied work list has succeeded, and that
+  call ignores no failed write.
+- A preview only reads and locks files.
+
 **The order of file operations**
 
 - A plan only overwrites a page once the same block has been written to the spare and synced. Each
@@ -150,17 +165,20 @@ back as it was made.
   takes the table's place. So it's tests that show nothing is lost to a kill, a power cut, a torn
   write or a failed sync, or comes back through damage after one. The faults are simulated, and
   test/kills.py also kills the real program.
-- That `create`, growth and `load` write their settings and pages to the new file correctly.
+- That `create`, growth, `load` and `reset` write their settings and pages to the new file correctly.
 - That a lookup holds its lock on the table while it reads, and that the locks are enough to keep
-  the table still for a lookup, a plan or growth.
+  the table still for a lookup, a plan, growth or a reset.
 - That a writer leaves alone a table that's moved into place while it runs.
 - How `put` and `load` string plans and growth together, which is compared with a plain map.
+- A reset's reading of its plan and of all the table's records, the lines that a refusal names, and
+  the work list's order and text. So it's tests that show that the printed list is the difference
+  between the two tables, and that a reset is all or nothing. src/reset.tests has a slow model.
 - `list`, `check`, the command line and what it prints, and that the file's format stays the same.
 
 ## What's checked at run time
 
 - Each block's checksum, and each page's number and count of records, on every read. Damage that
   leaves a valid CRC-32C isn't noticed there.
-- `list` and `check` test that each record is well formed and on its own pages, and that copies
-  agree. Lookups and writers rely on that. If the header is lost, `list` can't test which pages are
-  a record's own.
+- `list`, `check` and `reset` test that each record is well formed and on its own pages, and that
+  copies agree. Lookups and other writers rely on that. If the header is lost, `list` can't test
+  which pages are a record's own.

@@ -43,7 +43,7 @@ pub proof fn splitting_keeps_records(layout: Layout, table: [Page], larger: Layo
 
     // Each of the record's new homes is one of the two pages that an old home became.
     doubling_splits_homes(layout, larger, record.barcode, first)
-    doubling_splits_homes(layout, larger, record.barcode, second)
+    doubling_splits_homes(layout, larger, record.barcode, second)  // The same goes for both homes.
     prove is_split(
       larger,
       first,
