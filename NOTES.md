@@ -2,13 +2,12 @@
 
 ## Open questions about the spec
 
-- **What's the exit code if a reset's work list can't be written?** It's taken to be 101, as for any
-  lost output, even if the reader only closed its pipe.
-- **Must a work list survive a power cut?** It's handed whole to standard output before the change,
-  but a file behind that isn't synced, and a pipe's reader may never read what it was sent.
-- **When does a reset's turn begin?** Once its whole plan has been read. So a plan that arrives
-  slowly holds up no writer, and it speaks of the table as it is by then.
-- **Which comes first for `list AISLE`, a bad label or damage?** The bad label, as for `get`.
+- **May an older table wait for its first change before lookups join the two forms?** It's taken
+  that it must. It has each form on different pages, so a scan for both would read four bucket pages
+  and break rule 2. Until a writer converts it, `get` and `scan` find only the form that was saved.
+- **Which place counts if an older table has an item in both forms, in different places?** The file
+  doesn't say which was saved last, as rule 1 would need. It's taken to be the 13-digit form's. The
+  other is named on standard error, and the conversion drops it.
 
 ## Rules that must always hold
 
@@ -26,6 +25,9 @@
    after it, with each changed item once. All of it is written before the change takes effect.
 9. Whenever a reset is killed or fails, all of it is made or none, and no scan sees part of one.
 10. A preview changes no file.
+11. A barcode of exactly 12 digits and the same digits after one more `0` are two forms of one item.
+    A change made through either is seen through both.
+12. No other two barcodes are ever taken for the same item.
 
 ## Other rules
 
@@ -48,8 +50,17 @@
   the fields of some GS1-128 codes. Other invisible characters, such as a zero-width space, are kept,
   and make a different barcode that looks the same.
 - A barcode has at most 48 bytes, and an aisle and a shelf at most 16 each.
-- Barcodes are compared byte for byte, so leading zeros and case matter, and `list` sorts them as
-  bytes. Check digits aren't verified. No field may have a space or a control character.
+- Apart from rule 11, barcodes are compared byte for byte, so leading zeros and case matter, and
+  `list` sorts them as bytes. Check digits aren't verified. No field may have a space or a control
+  character.
+- `get`, `scan` and `delete` name a barcode in the form that was asked for. `list`, the work list,
+  `--explain` and the refusal of a plan's `delete` use the 13-digit form, and lists are sorted by it.
+- A plan with a line for each form of a barcode has a repeated line.
+- An older table is converted, all or nothing, by the first `put`, `delete` or `grow`, or the first
+  `load` or `reset` that succeeds, even one that changes no item. `list`, `check` and a preview show
+  its items as they will be then.
+- A damaged older table can't be converted, so a `put` or `delete` of a barcode with two forms fails
+  with 4, wherever the damage is. Other barcodes are changed in place, and leave it unconverted.
 - A byte-order mark is dropped from the start of the input. A barcode that still begins with one, as
   where two files were joined, is refused. One that's already in a table is listed, and can be
   deleted.
@@ -60,16 +71,18 @@
   chain needs the room. Erasing it then counts as one move.
 - A record stays in the reserve even if a delete frees a slot for it. Growth places it afresh, and
   it only waits again if it has no chain in the larger table either.
-- In a `load`, a later line replaces an earlier one with the same barcode. `load` and `scan` skip
-  blank lines. `scan` exits with the highest code that a `get` of one of its barcodes would have.
+- In a `load`, a later line replaces an earlier one with the same barcode, in either form. `load` and
+  `scan` skip blank lines. `scan` exits with the highest code that a `get` of one of its barcodes
+  would have.
 - Writers wait their turn with no time limit, even behind a `load` that's waiting for its input.
 - A writer stays with the folder that it began in, even if that's moved. It refuses a `table` that's
   a symbolic link, though the folder may be one.
-- If another program replaces or changes `table` during growth, a `load` or a `reset`, the command
-  fails with 3 and leaves that file alone. It can't see a change in the instant before its own
-  rename, so restore or copy a table under the writers' lock, as in `flock DIR mv backup DIR/table`.
-- Growth, `load` and a `reset` that changes something need disk space for the new table beside the
-  old one. After a kill, the next writer removes their unfinished file, table.draft.
+- If another program replaces or changes `table` during growth, conversion, a `load` or a `reset`,
+  the command fails with 3 and leaves that file alone. It can't see a change in the instant before
+  its own rename, so restore or copy a table under the writers' lock, as in
+  `flock DIR mv backup DIR/table`.
+- Growth, conversion, `load` and a `reset` that changes something need disk space for the new table
+  beside the old one. After a kill, the next writer removes their unfinished file, table.draft.
 - Only the page that was written last can be repaired, which the next writer does. Meanwhile `get`,
   `scan`, `list` and a preview answer from its spare copy, and `check` reports it with exit code 4,
   even if it was a power cut that tore it.
@@ -81,6 +94,13 @@
 - Aisles and shelves are matched byte for byte, so `07` isn't `7`.
 - A reset prints its work list once the new table is on the disk, and keeps its turn until the list
   is written. It can still be killed or fail after that, so only exit code 0 vouches for the list.
+- A work list that can't be written gives exit code 101, as for any lost output, even if the reader
+  only closed its pipe.
+- A work list is handed whole to standard output before the change, but a file behind that isn't
+  synced, and a pipe's reader may never read what it was sent.
+- A reset's turn begins once its whole plan has been read. So a plan that arrives slowly holds up no
+  writer, and it speaks of the table as it is by then.
+- `list AISLE` reports a bad label before damage, as `get` does a bad barcode.
 - A preview reads as `list` does. It doesn't wait for a `load` or a `reset` that's under way, and it
   can't foresee a failure to write, such as a full disk.
 - A `scan` that's left running answers each barcode from the table as it is then, so its answers
