@@ -18,12 +18,24 @@ fn is_sealed(block: [u8]) -> Bool {
   block.size == block_bytes and block.load_le32(0) == crc.crc32c(0, block[4..])
 }
 
-const magic = "cuckoo file\u{1}"  // The last byte is the format's version.
+const magic = "cuckoo file"
 
-// After the checksum come the magic word, the seed, the half's size and the three small settings.
+// The versions have the same pages. But a program that only knows the first has to refuse the
+// second, or it would add short forms that no lookup finds.
+const version_with_short_forms: u8 = 1
+const version_with_long_forms: u8 = 2
+
+// After the checksum come the magic word, the version, the seed, the half's size and the three
+// small settings.
 pub fn encode_header(layout: Layout) -> Block {
   var block = [u8(0); block_bytes]
-  block[4..16].copy_from(magic)
+  block[4..15].copy_from(magic)
+  block[15] = if layout.has_short_forms {
+    version_with_short_forms
+  } else {
+    version_with_long_forms
+  }
+
   block.store_le64(16, layout.seed)
   block.store_le32(24, u32(layout.half))
   block[28] = u8(layout.slots)
@@ -34,13 +46,16 @@ pub fn encode_header(layout: Layout) -> Block {
 }
 
 pub fn decode_header(block: [u8]) -> Layout? {
-  if not is_sealed(block) or block[4..16] != magic.bytes { return none }
+  if not is_sealed(block) or block[4..15] != magic.bytes { return none }
+  version = block[15]
+  if version != version_with_short_forms and version != version_with_long_forms { return none }
   Layout {
     seed: block.load_le64(16),
     half: try Half.of(block.load_le32(24)),
     slots: try Slots.of(block[28]),
     reserve_slots: try Slots.of(block[29]),
     max_moves: block[30],
+    has_short_forms: version == version_with_short_forms,
   }
 }
 

@@ -36,7 +36,15 @@ test "a page that this table can't have is refused" {
 
 // A change that fails this test would make existing tables unreadable.
 test "the format and the hash stay as they are" {
-  layout = Layout { half: 1000, slots: 3, reserve_slots: 4, max_moves: 5, seed: 6 }
+  layout = Layout {
+    half: 1000,
+    slots: 3,
+    reserve_slots: 4,
+    max_moves: 5,
+    seed: 6,
+    has_short_forms: true,
+  }
+
   expect codec.hex(encode_header(layout)[4..32])
     == "6375636b6f6f2066696c6501" + "0600000000000000" + "e8030000" + "03040500"
 
@@ -48,4 +56,15 @@ test "the format and the hash stay as they are" {
   // These come from another implementation of CRC-32C, and so pin every other byte too.
   expect encode_header(layout).load_le32(0) == 0x4686c41d
   expect page.load_le32(0) == 0x05442847
+}
+
+test "a table of long forms differs only in its version, and an unknown version is refused" {
+  var header = encode_header(Layout { ..roomy, has_short_forms: true })
+  header[15] = 2
+  seal(edit header)
+  expect encode_header(roomy) == header
+
+  header[15] = each(u8(0), u8(3))
+  seal(edit header)
+  expect decode_header(header) is none
 }

@@ -2,6 +2,7 @@
 // draft, so its page writes need no protection.
 import io
 import ./cuckoo
+import ./forms { Clash, in_long_form, is_short_form }
 import ./layout { Layout, reserve }
 import ./model {
   has_same_records, is_in_bucket, is_safe_plan, is_sound, is_update, page_of, stores,
@@ -292,6 +293,38 @@ pub fn Draft.put(edit self, folder: io.Folder, record: Record) {
 
     self = @grown(folder)
   }
+}
+
+fn Draft.lookup(self, barcode: Barcode) -> Record? {
+  with Pages = self { cuckoo.lookup(@table.layout, barcode) }
+}
+
+// A table with the items of an older one, each in its long form. It holds one page in memory at a
+// time, and adds to `clashes` each place that it leaves out.
+pub fn Draft.converted(folder: io.Folder, source: TableFile, edit clashes: Set<Clash>) -> Draft {
+  var draft = begin(folder, Layout { ..source.layout, has_short_forms: false })
+  for number in 0..=source.layout.bucket_pages() {
+    draft.write(
+      number,
+      source_page(source, number).filter(record => not is_short_form(record.barcode)),
+    )
+  }
+
+  // A long form has other pages than its short one, so each of those records is placed afresh.
+  for number in 0..=source.layout.bucket_pages() {
+    for record in source_page(source, number) {
+      if is_short_form(record.barcode) { draft.join(folder, record, edit clashes) }
+    }
+  }
+
+  draft
+}
+
+// Adds a record in its long form, unless the item is already there.
+fn Draft.join(edit self, folder: io.Folder, record: Record, edit clashes: Set<Clash>) {
+  long = in_long_form(record)
+  kept = @lookup(long.barcode) else return @put(folder, long)
+  if kept != long { clashes.add(Clash { kept, dropped: record }) }
 }
 
 fn Draft.plan_delete(self, barcode: Barcode) -> List<Step> {

@@ -1,5 +1,7 @@
 // Helpers for the tests of several modules.
 import server/scenarios { read_file_bytes, write_file }
+import ./blocks { block_bytes, encode_header, encode_page }
+import ./cuckoo
 import ./layout { Half, Layout, Slots }
 import ./pages { Page, Pages, Step }
 import ./record { Record }
@@ -34,6 +36,23 @@ pub fn Memory.run(edit self, steps: [Step]) {
     @pages[step.number] = step.applied_to(@pages[step.number])
     expect @pages[step.number].size <= @layout.capacity(step.number)
   }
+}
+
+// A table as the program made it before it joined a barcode's two forms.
+pub fn Memory.older(layout: Layout, lines: Str) -> Memory {
+  var table = Memory(Layout { ..layout, has_short_forms: true })
+  for line in lines.lines() {
+    steps = with Pages = table { cuckoo.plan_put(table.layout, Record.parse(line)) }
+    table.run(steps else panic("there's room"))
+  }
+
+  table
+}
+
+pub fn Memory.file(self) -> List<u8> {
+  var file = concat([encode_header(@layout), [u8(0); block_bytes]])
+  for number, page in @pages { file.extend(encode_page(number, page)) }
+  file
 }
 
 // Damages the table in the folder db of a simulated machine, or undoes that.

@@ -27,3 +27,7 @@ pub fn has_two_forms(barcode: Barcode) -> Bool {
     and long[1..=short_digits].all(byte => byte.is_digit())
     and long[short_digits + 1..].all(byte => byte == 0)
 }
+
+// An older table has one item in both forms, and in different places. It doesn't say which was
+// saved last, so the long form's record is the one that's kept.
+pub data Clash { kept: Record, dropped: Record }

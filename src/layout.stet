@@ -18,6 +18,10 @@ pub data Layout {
   reserve_slots: Slots,  // The most records in the reserve.
   max_moves: u8,         // The search limit.
   seed: u64,             // Keys the hash, so that nobody can print barcodes that collide.
+
+  // An older table keeps each barcode in the form that it was given. A newer one has long forms
+  // only.
+  has_short_forms: Bool = false,
 }
 
 // Any table's pages fit this layout, though their records' homes are elsewhere.

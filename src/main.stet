@@ -69,6 +69,7 @@ fn Create.layout(self) -> Layout {
     reserve_slots: @reserve,
     max_moves: @max_moves,
     seed: @seed else Random.bytes(8).load_le64(0),
+    has_short_forms: true,
   }
 }
 
