@@ -12,7 +12,7 @@ fn convert(older: Memory) -> Conversion {
   var clashes = Set<Clash>()
   draft = Draft.converted(folder, TableFile.open(folder.open(table_name)), edit clashes)
   found = with Pages = draft { survey(draft.table.layout) }
-  expect found.damage.is_empty()
+  expect found.damage.is_empty()  // A short form that was left would be damage.
   Conversion {
     layout: draft.table.layout,
     lines: found.records.map(record => record.line()),

@@ -70,7 +70,7 @@ pub spec fn is_lookup_read(barcode: Barcode, offset: Int) -> Bool {
 }
 
 spec fn is_searched(layout: Layout, barcode: Barcode, offset: Int) -> Bool {
-  (first, second) = layout.homes(barcode)
+  (first, second) = layout.homes(layout.key(barcode))
   offset == page_start(first) or offset == page_start(second) or offset == page_start(reserve)
 }
 

@@ -3,6 +3,7 @@
 // Page 0 is the reserve. The bucket pages follow in two halves, and a barcode has one home in each,
 // so its homes are never the same page.
 import siphash
+import ./forms { long_form }
 import ./record { Barcode }
 
 pub const reserve = 0
@@ -19,8 +20,7 @@ pub data Layout {
   max_moves: u8,         // The search limit.
   seed: u64,             // Keys the hash, so that nobody can print barcodes that collide.
 
-  // An older table keeps each barcode in the form that it was given. A newer one has long forms
-  // only.
+  // An older table has each barcode in the form that was saved. A newer one has only long forms.
   has_short_forms: Bool = false,
 }
 
@@ -37,6 +37,12 @@ pub fn Layout.bucket_pages(self) -> Size { 2 * @half }
 
 pub fn Layout.capacity(self, number: Int) -> Slots {
   if number == reserve { @reserve_slots } else { @slots }
+}
+
+// The form in which a lookup searches for a barcode. In an older table, the other form has two
+// pages of its own, which a lookup can't afford to read.
+pub fn Layout.key(self, barcode: Barcode) -> Barcode {
+  if @has_short_forms { barcode } else { long_form(barcode) }
 }
 
 fn hash(seed: u64, barcode: Barcode) -> u64 {

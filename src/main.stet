@@ -5,8 +5,11 @@ import system
 import ./draft { Draft }
 import ./file_model { are_readers_locked_out }
 import ./layout { Layout, Slots, max_half, max_slots, reserve }
+import ./notices
 import ./pages { Damage, Step }
-import ./record { Invalid, Record, parse_aisle, parse_barcode, parse_shelf, parse_stored_barcode }
+import ./record {
+  Barcode, Invalid, Record, parse_aisle, parse_barcode, parse_shelf, parse_stored_barcode,
+}
 import ./reset_plan { BadPlan, Mistake, ResetPlan, Subject }
 import ./store
 import ./survey { Survey }
@@ -69,7 +72,6 @@ fn Create.layout(self) -> Layout {
     reserve_slots: @reserve,
     max_moves: @max_moves,
     seed: @seed else Random.bytes(8).load_le64(0),
-    has_short_forms: true,
   }
 }
 
@@ -96,12 +98,16 @@ fn print_counts(layout: Layout, survey: Survey) {
   Console.print("max moves: {layout.max_moves}")
 }
 
+// The record's line, with its barcode in the form that was asked for.
+fn line_as_asked(found: Record, barcode: Barcode) -> Text { Record { ..found, barcode }.line() }
+
 fn get(folder: Path, barcode: Str) -> u8 {
   claim store.get.calls.size <= 1
   claim never uses files except [store.get]
 
-  found = store.get(folder, parse_barcode(as_typed(barcode)))
-  Console.print((found else return report_missing(barcode)).line())
+  asked = parse_barcode(as_typed(barcode))
+  found = store.get(folder, asked) else return report_missing(barcode)
+  Console.print(line_as_asked(found, asked))
   0
 }
 
@@ -126,13 +132,16 @@ fn answer(folder: Path, barcode: [u8]) -> u8 {
   claim store.get.calls.size <= 1
   claim never uses files except [store.get]
 
-  found = store.get(folder, parse_barcode(barcode)) catch e {
+  line = {
+    asked = parse_barcode(barcode)
+    store.get(folder, asked).map(found => line_as_asked(found, asked))
+  } catch e {
     Console.print("!")
     fail e
   }
 
-  Console.print(found?.line() else "{barcode.utf8_lossy()} ?")
-  if found is none { not_found } else { 0 }
+  Console.print(line else "{barcode.utf8_lossy()} ?")
+  if line is none { not_found } else { 0 }
 }
 
 fn load(folder: Path) -> u8 {
@@ -226,6 +235,7 @@ fn run(folder: Path, command: Command) -> u8 {
     :check => {
       (layout, survey) = store.check(folder)
       print_counts(layout, survey)
+      if layout.has_short_forms { notices.report_older_table() }
       return report_findings(survey)
     }
   }
@@ -285,6 +295,7 @@ fn report_file_error(error: io.Error) -> u8 { io.report(io_failed, "cuckoo: {err
 
 // Returns the highest exit code of what the survey found, which is 0 if all is well.
 fn report_findings(survey: Survey) -> u8 {
+  notices.report_clashes(survey.clashes)
   var exit_code: u8 = 0
   for error in survey.read_errors { exit_code = max(exit_code, report_file_error(error)) }
   for damage in survey.damage { exit_code = max(exit_code, report_damage(damage)) }

@@ -1,4 +1,5 @@
 // The plan that `reset` reads, and where it sends each item.
+import ./forms { long_form }
 import ./record {
   Barcode, Invalid, Label, Record, parse_aisle, parse_barcode, parse_shelf, parse_stored_barcode,
 }
@@ -13,6 +14,8 @@ pub data ResetPlan { lines: Map<Subject, Line> }
 
 pub type BadPlan = line(Int, Mistake) | no_end
 pub type Mistake = malformed | field(Invalid) | repeated | after_end
+
+fn item_subject(barcode: Barcode) -> Subject { :item(long_form(barcode)) }
 
 fn aisle_subject(aisle: [u8]) -> Subject { :aisle(parse_aisle(aisle)) }
 
@@ -32,8 +35,8 @@ fn parse_line(line: [u8]) -> (Subject, Action) {
       (shelf_subject(aisle, shelf), to_shelf(new_aisle, new_shelf))
     ["clear", aisle] => (aisle_subject(aisle), :remove)
     ["clear", aisle, shelf] => (shelf_subject(aisle, shelf), :remove)
-    ["put", barcode, aisle, shelf] => (:item(parse_barcode(barcode)), to_shelf(aisle, shelf))
-    ["delete", barcode] => (:item(parse_stored_barcode(barcode)), :remove)
+    ["put", barcode, aisle, shelf] => (item_subject(parse_barcode(barcode)), to_shelf(aisle, shelf))
+    ["delete", barcode] => (item_subject(parse_stored_barcode(barcode)), :remove)
     else => fail Mistake.malformed
   }
 }

@@ -10,8 +10,10 @@ import ./blocks { block_bytes }
 import ./cuckoo
 import ./draft { Draft, table_name }
 import ./file_model { Saved, is_lookup_read, spare_start }
+import ./forms { Clash, has_two_forms, in_long_form, long_form }
 import ./layout { Layout }
 import ./model { says }
+import ./notices
 import ./pages { Damage, Pages, Step }
 import ./record { Barcode, Record }
 import ./reset_plan { ResetPlan }
@@ -60,7 +62,7 @@ pub fn get(folder: Path, barcode: Barcode) -> Record? {
   // It gives the answer of the table that the file holds, even if some of the file is damaged.
   claim every saved: Saved {
     if succeeds and io.holds(table_path(folder).display(), saved.contents) and saved.is_valid() {
-      says(saved.layout, saved.table, barcode, result)
+      says(saved.layout, saved.table, saved.layout.key(barcode), result)
     }
   }
 
@@ -72,7 +74,12 @@ pub fn get(folder: Path, barcode: Barcode) -> Record? {
   }
 
   table = TableFile.open(open_to_read(folder))
-  with Pages = table { cuckoo.lookup(table.layout, barcode) }
+  found = with Pages = table { cuckoo.lookup(table.layout, table.layout.key(barcode)) }
+  if found is none and table.layout.has_short_forms and has_two_forms(barcode) {
+    notices.report_older_table()
+  }
+
+  found
 }
 
 // Finds the records of every whole page, whatever has happened to the rest of the file.
@@ -123,8 +130,32 @@ fn Writer.grow(edit self) {
   @table = rebuild(@folder, @table.file.stat(), () => Draft.doubled(@folder, @table))
 }
 
+// A draft with the table's items. If that's an older table, this converts it, and names the places
+// that it drops while they're still there.
+fn Writer.draft(self) -> Draft {
+  if not @table.layout.has_short_forms { return Draft.copy_of(@folder, @table) }
+  var clashes = Set<Clash>()
+  converted = Draft.converted(@folder, @table, edit clashes)
+  notices.report_clashes(clashes.keys())
+  converted
+}
+
+fn Writer.convert(edit self) {
+  if not @table.layout.has_short_forms { return }
+  @table = rebuild(@folder, @table.file.stat(), () => @draft())
+}
+
+// Converting reads every page. A barcode with one form can do without it, so that damage to pages
+// that aren't its own doesn't stop a change.
+fn Writer.convert_for(edit self, barcode: Barcode) {
+  @convert() catch Damage(damage) {
+    if has_two_forms(barcode) { fail damage }
+  }
+}
+
 pub fn grow(folder: Path) {
   var writer = Writer.open(folder)
+  writer.convert()
   writer.grow()
 }
 
@@ -132,16 +163,18 @@ pub fn grow(folder: Path) {
 pub data Placement { grown_to: Size?, steps: List<Step> }
 
 pub fn put(folder: Path, record: Record) -> Placement {
-  var writer = Writer.open(folder), grown_to: Size? = none
+  var writer = Writer.open(folder)
+  pages_before = writer.table.layout.bucket_pages()
+  writer.convert_for(record.barcode)
   loop {
-    plan = with Pages = writer.table { cuckoo.plan_put(writer.table.layout, record) }
+    plan = with Pages = writer.table { cuckoo.plan_put(writer.table.layout, in_long_form(record)) }
     if plan is some(steps) {
       writer.run(steps)
-      return Placement { grown_to, steps }
+      pages = writer.table.layout.bucket_pages()
+      return Placement { grown_to: if pages > pages_before { pages } else { none }, steps }
     }
 
     writer.grow()
-    grown_to = writer.table.layout.bucket_pages()
   }
 }
 
@@ -150,25 +183,26 @@ pub fn put(folder: Path, record: Record) -> Placement {
 pub fn load<E>(folder: Path, next: fn() -> Record? fails E) {
   writer = Writer.open(folder)
   _ = rebuild(writer.folder, writer.table.file.stat(), () => {
-    var staged = Draft.copy_of(writer.folder, writer.table)
-    while next() is some(record) { staged.put(writer.folder, record) }
+    var staged = writer.draft()
+    while next() is some(record) { staged.put(writer.folder, in_long_form(record)) }
     staged
   })
 }
 
 // Returns whether the table had the barcode.
 pub fn delete(folder: Path, barcode: Barcode) -> Bool {
-  writer = Writer.open(folder)
-  steps = with Pages = writer.table { cuckoo.plan_delete(writer.table.layout, barcode) }
+  var writer = Writer.open(folder)
+  writer.convert_for(barcode)
+  steps = with Pages = writer.table { cuckoo.plan_delete(writer.table.layout, long_form(barcode)) }
   writer.run(steps)
   not steps.is_empty()
 }
 
 // Fails with the survey unless the whole table can be read, since what can't might hide an item.
-fn changes_to(table: TableFile, plan: ResetPlan) -> List<Change> {
+fn whole_survey(table: TableFile) -> Survey {
   found = with Pages = table { survey.survey(table.layout) }
   if not found.damage.is_empty() or not found.read_errors.is_empty() { fail found }
-  work_list(plan, found.records)
+  found
 }
 
 // Carries out the plan on a copy of the table, as a load does. The copy only takes the table's
@@ -188,10 +222,12 @@ pub fn reset<E>(folder: Path, plan: ResetPlan, announce: fn([Change]) fails E) {
 
   writer = Writer.open(folder)
   replacing = writer.table.file.stat()
-  changes = changes_to(writer.table, plan)
-  if changes.is_empty() { return }
+  changes = work_list(plan, whole_survey(writer.table).records)
+
+  // A `put` line that changes no place may still name a form that an older table doesn't find.
+  if changes.is_empty() and not writer.table.layout.has_short_forms { return }
   _ = rebuild(writer.folder, replacing, () => {
-    var staged = Draft.copy_of(writer.folder, writer.table)
+    var staged = writer.draft()
 
     // Additions come last, so they can have the slots that removals free.
     staged.apply(writer.folder, changes)
@@ -211,5 +247,8 @@ pub fn preview(folder: Path, plan: ResetPlan) -> List<Change> {
   // Opened through its folder, as by a writer, a table that's a link is refused here too.
   file = io.Folder.open_to_read(folder).open(table_name)
   file.lock(shared: true)
-  changes_to(TableFile.open(file), plan)
+  found = whole_survey(TableFile.open(file))
+  changes = work_list(plan, found.records)
+  notices.report_clashes(found.clashes)
+  changes
 }

@@ -1,23 +1,29 @@
 // Reads a whole table, to list its records or to check it.
 import io
+import ./forms { Clash, in_long_form, is_short_form }
 import ./layout { Layout, reserve }
 import ./pages { Damage, Page, Pages }
 import ./record { Record }
 
 pub data Survey {
-  records: List<Record> = [],  // In order of barcode, with no duplicates.
+  records: List<Record> = [],  // In long form and in order of that, with each item once.
   waiting: Size = 0,           // How many of them are in the reserve.
   duplicates: Size = 0,
+  clashes: List<Clash> = [],
   damage: List<Damage> = [],         // The records that it touches are left out.
   read_errors: List<io.Error> = [],  // So are those of a block that the disk couldn't read.
+}
+
+fn is_findable(layout: Layout, record: Record, number: Size) -> Bool {
+  layout.key(record.barcode) == record.barcode
+    and (number == reserve or layout.is_home(record.barcode, number))
 }
 
 // Fails as well if the page has a record that no put would have left there.
 fn sound_page(layout: Layout?, number: Size) -> Page {
   page = Pages.read(number)
   for record in page {
-    is_stray =
-      layout is some(known) and number != reserve and not known.is_home(record.barcode, number)
+    is_stray = layout is some(known) and not is_findable(known, record, number)
     if is_stray or not record.is_well_formed() { fail Damage.page(number) }
   }
 
@@ -55,6 +61,28 @@ pub fn Survey.read_pages(edit self, layout: Layout?, count: Size) {
       @damage.push(:copies(same[0].barcode))
     }
   }
+
+  @join_forms()
+}
+
+// Shows an older table's items as `Draft.converted` will have them.
+fn Survey.join_forms(edit self) {
+  shorts = @records.filter(record => is_short_form(record.barcode))
+  if shorts.is_empty() { return }
+  @records.retain(record => not is_short_form(record.barcode))
+
+  sorted = @records.size
+  for short in shorts {
+    long = in_long_form(short)
+    at = @records[..sorted].partition_point(record => record.barcode[..] < long.barcode[..])
+    if at == sorted or @records[at].barcode != long.barcode {
+      @records.push(long)
+    } else if @records[at] != long {
+      @clashes.push(Clash { kept: @records[at], dropped: short })
+    }
+  }
+
+  @records.sort_by(record => record.barcode[..])
 }
 
 pub fn survey(layout: Layout) -> Survey {

@@ -35,3 +35,10 @@ test "a record on neither of its pages is damage" {
   table.pages[stray].push(item(1))
   with Pages = table { expect survey(table.layout).damage == [:page(stray)] }
 }
+
+test "a short form is damage in a table of long forms, since no lookup would find it" {
+  var pages: List<Page> = [[], [], []]
+  number = each(0..3)
+  pages[number].push(item(725272730706))
+  expect survey_of(pages).damage == [:page(number)]
+}

@@ -1,0 +1,159 @@
+// These tests run the real main on barcodes with two forms, in new tables and in older ones.
+import server/scenarios { CommandResult, read_file_bytes, run_command, write_file }
+import ./fixtures { Memory, flip_byte, item, small_layout }
+import ./main
+
+with scenarios
+
+const short = "012345678905"
+const long = "0012345678905"
+
+fn ok(arguments: Str, input: Str = "") -> Text {
+  outcome = run_command("db {arguments}", input: input)
+  expect (outcome.exit_code, outcome.stderr) == (0, "")
+  copy outcome.stdout
+}
+
+fn with_new_table(scene: fn()) {
+  scenarios.run(main.main, autostart: false, () => {
+    _ = ok("create")
+    scene()
+  })
+}
+
+fn with_older_table(older: Memory, scene: fn()) {
+  with_new_table(() => {
+    write_file("db/table", older.file())
+    scene()
+  })
+}
+
+test "a store is stocked, scanned and reset in both forms" {
+  with_new_table(() => {
+    _ = ok(
+      "load",
+      "012345678905 1 A\n4006381333931 12 top\n0036000291452 3 C\n0012345678905 7 B\n"
+        + "00012345678905 20 cases\n12345678905 9 Z\n01234567890X 8 A\n",
+    )
+    expect ok("put 725272730706 5 D") == ""
+
+    barcodes = "012345678905\n0012345678905\n036000291452\n0725272730706\n006381333931\n"
+      + "00012345678905\n12345678905\n001234567890X\n"
+    stdout = "012345678905 7 B\n0012345678905 7 B\n036000291452 3 C\n0725272730706 5 D\n"
+      + "006381333931 ?\n00012345678905 20 cases\n12345678905 9 Z\n001234567890X ?\n"
+    expect run_command("db scan", input: barcodes) == CommandResult { exit_code: 1, stdout }
+
+    stderr = "cuckoo: line 2: an earlier line is about the same barcode, shelf or aisle\n"
+    expect run_command("db reset", input: "put 036000291452 4 A\ndelete 0036000291452\nend\n")
+      == CommandResult { exit_code: 2, stderr }
+
+    plan = "put 036000291452 4 A\nmove 5 6\nput 012345678905 7 B\nput 1234567890128 2 A\n"
+      + "put 885909950805 2 A\nend\n"
+    expect ok("reset", plan)
+      == "move 0036000291452 from 3 C to 4 A\nmove 0725272730706 from 5 D to 6 D\n"
+        + "add 0885909950805 to 2 A\nadd 1234567890128 to 2 A\n"
+
+    expect ok("delete 012345678905") == ""
+    expect ok("list")
+      == "00012345678905 20 cases\n0036000291452 4 A\n01234567890X 8 A\n0725272730706 6 D\n"
+        + "0885909950805 2 A\n1234567890128 2 A\n12345678905 9 Z\n4006381333931 12 top\n"
+  })
+}
+
+test "get and delete name the form that was asked for, and --explain the long one" {
+  (saved, asked) = (each(short, long), each(short, long))
+  with_new_table(() => {
+    expect ok("put {saved} 1 A --explain").ends_with(": add {long}\n")
+    expect ok("put {asked} 7 B --explain").ends_with(": erase {long}, add {long}\n")
+    expect ok("get {asked}") == "{asked} 7 B\n" and ok("delete {saved}") == ""
+    expect run_command("db {each("get", "delete")} {asked}")
+      == CommandResult { exit_code: 1, stderr: "cuckoo: {asked}: not found\n" }
+  })
+}
+
+// The first item is in both forms, and in two places.
+fn mixed_table() -> Memory {
+  lines = "{short} 1 A\n{long} 7 B\n725272730706 5 D\n0036000291452 3 C\n555 9 Z\n"
+  Memory.older(small_layout(4, 2, 2, 1), lines)
+}
+
+const mixed_items = "0012345678905 7 B\n0036000291452 3 C\n0725272730706 5 D\n555 9 Z\n"
+const clash = "cuckoo: one item, two places: 0012345678905 7 B wins over 012345678905 1 A\n"
+
+const advice = "cuckoo: this older table finds a barcode only in the form that was saved,"
+  + " until any write converts it, such as an empty load\n"
+
+test "readers change nothing in an older table, and say what its conversion will do" {
+  with_older_table(mixed_table(), () => {
+    expect ok("scan", "{short}\n{long}\n725272730706\n")
+      == "{short} 1 A\n{long} 7 B\n725272730706 5 D\n"
+    expect run_command("db scan", input: "036000291452\n556\n")
+      == CommandResult { exit_code: 1, stdout: "036000291452 ?\n556 ?\n", stderr: advice }
+    expect run_command("db list") == CommandResult { stdout: mixed_items, stderr: clash }
+    expect run_command("db reset --preview", input: "delete 0725272730706\nend")
+      == CommandResult { stdout: "remove 0725272730706 from 5 D\n", stderr: clash }
+
+    checked = run_command("db check")
+    expect (checked.exit_code, checked.stderr) == (0, advice + clash)
+    expect checked.stdout.starts_with("records: 4\nduplicates: 0\n")
+    expect read_file_bytes("db/table") == mixed_table().file()
+  })
+}
+
+test "any writer converts an older table, and names the place that it drops" {
+  (command, input) = each(
+    ("put 555 9 Z", ""),
+    ("put 0725272730706 5 D", ""),
+    ("load", ""),
+    ("grow", ""),
+    ("reset", "end"),
+    ("reset", "put 036000291452 3 C\nend"),
+  )
+  with_older_table(mixed_table(), () => {
+    expect run_command("db {command}", input: input) == CommandResult { stderr: clash }
+    expect ok("list") == mixed_items
+    expect ok("scan", "{short}\n0725272730706\n036000291452\n")
+      == "{short} 7 B\n0725272730706 5 D\n036000291452 3 C\n"
+  })
+}
+
+test "deleting either form from an older table leaves neither" {
+  form = each(short, long)
+  (command, input) = each(("delete {form}", ""), ("reset", "delete {form}\nend"))
+  with_older_table(mixed_table(), () => {
+    expect run_command("db {command}", input: input).exit_code == 0
+    expect run_command("db scan", input: "{short}\n{long}\n").stdout == "{short} ?\n{long} ?\n"
+  })
+}
+
+test "a load or a reset that's refused leaves an older table as it was" {
+  (command, input, exit_code) = each(("load", "a 1 A\nb\n", 2), ("reset", "clear 1\nend", 1))
+  with_older_table(mixed_table(), () => {
+    expect run_command("db {command}", input: input).exit_code == exit_code
+    expect read_file_bytes("db/table") == mixed_table().file()
+    expect read_file_bytes("db/table.draft") is none
+  })
+}
+
+test "list joins the forms in an older table that has lost its header" {
+  with_older_table(mixed_table(), () => {
+    flip_byte(20)
+    listed = run_command("db list")
+    expect (listed.exit_code, listed.stdout) == (4, mixed_items)
+  })
+}
+
+test "damage elsewhere in an older table only stops changes to barcodes with two forms" {
+  older = Memory.older(small_layout(8, 2, 2, 1), "{short} 1 A\n555 9 Z\n")
+  unrelated = 16
+  expect older.pages[unrelated].is_empty()
+    and not older.layout.is_home(item(555).barcode, unrelated)
+  with_older_table(older, () => {
+    flip_byte((2 + unrelated) * 4096 + 16)
+    form = each(short, long)
+    expect run_command(each("db put {form} 7 B", "db delete {form}"))
+      == CommandResult { exit_code: 4, stderr: "cuckoo: page {unrelated} is damaged\n" }
+    expect ok("put 555 2 B") == "" and ok("scan", "555\n{short}\n") == "555 2 B\n{short} 1 A\n"
+    expect ok("delete 555") == "" and read_file_bytes("db/table.draft") is none
+  })
+}
