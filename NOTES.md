@@ -59,6 +59,8 @@
 - An older table is converted, all or nothing, by the first `put`, `delete` or `grow`, or the first
   `load` or `reset` that succeeds, even one that changes no item. `list`, `check` and a preview show
   its items as they will be then.
+- A conversion names each place that it drops before it takes effect. If standard error can't be
+  written, it changes nothing, and its command exits with 101.
 - A damaged older table can't be converted, so a `put` or `delete` of a barcode with two forms fails
   with 4, wherever the damage is. Other barcodes are changed in place, and leave it unconverted.
 - A byte-order mark is dropped from the start of the input. A barcode that still begins with one, as

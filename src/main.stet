@@ -5,7 +5,7 @@ import system
 import ./draft { Draft }
 import ./file_model { are_readers_locked_out }
 import ./layout { Layout, Slots, max_half, max_slots, reserve }
-import ./notices
+import ./notices { UnreportedClash }
 import ./pages { Damage, Step }
 import ./record {
   Barcode, Invalid, Record, parse_aisle, parse_barcode, parse_shelf, parse_stored_barcode,
@@ -295,7 +295,7 @@ fn report_file_error(error: io.Error) -> u8 { io.report(io_failed, "cuckoo: {err
 
 // Returns the highest exit code of what the survey found, which is 0 if all is well.
 fn report_findings(survey: Survey) -> u8 {
-  notices.report_clashes(survey.clashes)
+  _ = notices.report_clashes(survey.clashes)
   var exit_code: u8 = 0
   for error in survey.read_errors { exit_code = max(exit_code, report_file_error(error)) }
   for damage in survey.damage { exit_code = max(exit_code, report_damage(damage)) }
@@ -304,7 +304,7 @@ fn report_findings(survey: Survey) -> u8 {
 
 // Returns the work's exit code, or reports its failure and returns the code for that.
 fn reporting(
-  work: fn() -> u8 fails Invalid | io.Error | Damage | Survey | Typos | LostOutput,
+  work: fn() -> u8 fails Invalid | io.Error | Damage | Survey | Typos | LostOutput | UnreportedClash,
 ) -> u8 {
   work() catch e {
     match e {
@@ -315,6 +315,7 @@ fn reporting(
       Typos(typos) => report_typos(typos)
       LostOutput(lost) =>
         io.report(output_lost, "cuckoo: the work list was lost, so nothing changed: {lost.error}")
+      UnreportedClash(_) => output_lost  // It's standard error that can't be written.
     }
   }
 }

@@ -135,7 +135,10 @@ test "nothing changes if the work list can't be written" {
 }
 
 // The rest is a slow model, which works on plain words. Each of these is in the work list's order.
-const barcodes: List<Text> = ["1", "10", "2", "3", "A", "a", "b", "c", "d", "e"]
+const barcodes: List<Text> = [
+  "0012345678905", "0725272730706", "1", "10", "2", "3", "A", "a", "b", "c", "d", "e",
+]
+
 const labels: List<Text> = ["02", "2", "10", "A"]
 
 type Words = List<Text>
@@ -217,13 +220,20 @@ fn random_plan(edit rng: random.Rng) -> List<Words> {
   lines.values()
 }
 
+// A plan may name an item of 13 digits without the first of them, if that's a zero.
+fn as_written(edit rng: random.Rng, words: Words) -> Text {
+  var written = copy words
+  if words[1].size == 13 and rng.below(2) == 0 { written[1] = copy words[1][1..] }
+  "{written.join(" ")}\n"
+}
+
 test "resets agree with a slow model, and each work list is the difference it made" (seed: u64) {
   var rng = random.new(seed), shop = Shop()
   with_records("--pages 2 --slots {rng.between(1, 2)} --reserve 2 --seed {seed}", "", () => {
     for _ in 0..8 {
       var plan = random_plan(edit rng)
       if rng.below(4) > 0 { plan.retain(words => not is_typo(words, shop)) }
-      input = plan.map(words => "{words.join(" ")}\n").join("") + "end\n"
+      input = plan.map(words => as_written(edit rng, words)).join("") + "end\n"
       preview = run_command("db reset --preview", input: input)
       outcome = run_command("db reset", input: input)
       expect preview == outcome

@@ -13,7 +13,7 @@ import ./file_model { Saved, is_lookup_read, spare_start }
 import ./forms { Clash, has_two_forms, in_long_form, long_form }
 import ./layout { Layout }
 import ./model { says }
-import ./notices
+import ./notices { UnreportedClash }
 import ./pages { Damage, Pages, Step }
 import ./record { Barcode, Record }
 import ./reset_plan { ResetPlan }
@@ -136,7 +136,7 @@ fn Writer.draft(self) -> Draft {
   if not @table.layout.has_short_forms { return Draft.copy_of(@folder, @table) }
   var clashes = Set<Clash>()
   converted = Draft.converted(@folder, @table, edit clashes)
-  notices.report_clashes(clashes.keys())
+  if not notices.report_clashes(clashes.keys()) { fail UnreportedClash {} }
   converted
 }
 
@@ -249,6 +249,6 @@ pub fn preview(folder: Path, plan: ResetPlan) -> List<Change> {
   file.lock(shared: true)
   found = whole_survey(TableFile.open(file))
   changes = work_list(plan, found.records)
-  notices.report_clashes(found.clashes)
+  _ = notices.report_clashes(found.clashes)
   changes
 }

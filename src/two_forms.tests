@@ -1,6 +1,12 @@
 // These tests run the real main on barcodes with two forms, in new tables and in older ones.
-import server/scenarios { CommandResult, read_file_bytes, run_command, write_file }
+import random
+import tasks
+import server/scenarios {
+  CommandResult, check_all_or_nothing, check_concurrent, power_loss, read_file_bytes, run_command,
+  write_file,
+}
 import ./fixtures { Memory, flip_byte, item, small_layout }
+import ./layout { Layout }
 import ./main
 
 with scenarios
@@ -155,5 +161,147 @@ test "damage elsewhere in an older table only stops changes to barcodes with two
       == CommandResult { exit_code: 4, stderr: "cuckoo: page {unrelated} is damaged\n" }
     expect ok("put 555 2 B") == "" and ok("scan", "555\n{short}\n") == "555 2 B\n{short} 1 A\n"
     expect ok("delete 555") == "" and read_file_bytes("db/table.draft") is none
+  })
+}
+
+test "a change that converts an older table is all or nothing" {
+  set_time_limit(120s)
+  (command, input) = each(
+    ("put {short} 2 C", ""),
+    ("delete {short}", ""),
+    ("load", "{short} 2 C\n"),
+    ("reset", "put {short} 2 C\nput 556 1 A\nend"),
+  )
+  with_older_table(mixed_table(), () => {
+    check_all_or_nothing("db {command}", input: input, reads: ["db list"])
+  })
+}
+
+test "a broken conversion has only dropped a place if it named it" {
+  with_older_table(mixed_table(), () => {
+    outcome = simulate(() => run_command("db put 555 9 Z"))
+    if each(true, false) { power_loss() }
+    answers = run_command("db scan", input: "{short}\n0725272730706\n").stdout
+    if outcome.exit_code == 0 or answers != "{short} 1 A\n0725272730706 ?\n" {
+      expect answers == "{short} 7 B\n0725272730706 5 D\n" and outcome.stderr.contains(clash)
+    }
+  })
+}
+
+test "a command that runs during a conversion acts as if it came before or after" {
+  set_time_limit(120s)
+  other = each("put 0725272730706 8 A", "delete {short}", "get 725272730706", "list")
+  with_older_table(mixed_table(), () => {
+    check_concurrent("db put 725272730706 2 C", "db {other}", reads: ["db list"])
+  })
+}
+
+test "three writers and a scanner share an older table, which is converted once" {
+  commands: List<Text> = ["put {short} 2 C", "delete 036000291452", "put 885909950805 2 A", "scan"]
+  with_older_table(mixed_table(), () => {
+    outcomes = simulate(only: [], () => tasks.map_index(4, i => {
+      run_command("db {commands[i]}", input: "725272730706\n555\n725272730706\n")
+    }))
+
+    expect outcomes.all(outcome => outcome.exit_code == 0)
+    expect outcomes.map(outcome => outcome.stderr).join("") == clash
+    expect outcomes[3].stdout == "725272730706 5 D\n555 9 Z\n725272730706 5 D\n"
+    expect ok("list") == "{long} 2 C\n0725272730706 5 D\n0885909950805 2 A\n555 9 Z\n"
+  })
+}
+
+// The rest is a slow model. Each row has the forms of one item, and the rows are in list's order.
+const items: List<List<Text>> = [
+  ["0000000000000", "000000000000"],
+  ["00000000000000"],
+  ["00012345678905"],
+  ["0012345678905", "012345678905"],
+  ["001234567890X"],
+  ["01234567890X"],
+  ["0725272730706", "725272730706"],
+  ["0999999999999", "999999999999"],
+  ["12345678905"],
+  ["1725272730706"],
+]
+
+type Shop = Map<Size, Text>  // The place of the item in each row.
+
+fn listing(shop: Shop) -> Text {
+  var lines = ""
+  for row, forms in items {
+    if shop.get(row) is some(place) { lines.add("{forms[0]} {place}\n") }
+  }
+
+  lines
+}
+
+fn expect_scans(shop: Shop) {
+  var barcodes = "", answers = ""
+  for row, forms in items {
+    for form in forms {
+      barcodes.add("{form}\n")
+      answers.add("{form} {shop.get(row) else "?"}\n")
+    }
+  }
+
+  expect run_command("db scan", input: barcodes).stdout == answers
+}
+
+// Makes one change through either form, and returns what it printed to standard error.
+fn change(edit rng: random.Rng, edit shop: Shop, place: Str) -> Text {
+  row = rng.below(items.size)
+  (form, other) = (items[row][rng.below(items[row].size)], items[row][rng.below(items[row].size)])
+  (long_form, before) = (items[row][0], copy shop.get(row))
+  shop[row] = place
+  var expected = CommandResult {}
+  outcome = match rng.below(4) {
+    0 => run_command("db put {form} {place}")
+    1 => run_command("db load", input: "{other} 0 overruled\n{form} {place}\n")
+    2 => {
+      expected.stdout = match before {
+        some(old_place) => "move {long_form} from {old_place} to {place}\n"
+        none => "add {long_form} to {place}\n"
+      }
+
+      run_command("db reset", input: "put {form} {place}\nend")
+    }
+    else => {
+      _ = shop.swap_remove(row)
+      if before is none { expected.exit_code = 1 }
+      run_command("db delete {form}")
+    }
+  }
+
+  expect (outcome.exit_code, outcome.stdout) == (expected.exit_code, expected.stdout)
+  copy outcome.stderr
+}
+
+test "an older table agrees with a slow model, through changes in either form" (seed: u64) {
+  var rng = random.new(seed), shop = Shop(), lines = "", clashes = ""
+  for row, forms in items {
+    for form in forms {
+      if rng.below(3) == 0 { continue }
+      place = "{rng.below(2)} A"
+      lines.add("{form} {place}\n")
+      kept = shop.get_or_insert(row, place)
+      if kept != place {
+        clashes.add("cuckoo: one item, two places: {forms[0]} {kept} wins over {form} {place}\n")
+      }
+    }
+  }
+
+  layout = Layout {
+    ..small_layout(rng.between(1, 3), rng.between(1, 3), 2, seed),
+    reserve_slots: 12,
+  }
+
+  with_older_table(Memory.older(layout, lines), () => {
+    expect run_command("db list") == CommandResult { stdout: listing(shop), stderr: clashes }
+    for turn in 0..6 {
+      stderr = change(edit rng, edit shop, "{turn} B")
+      if turn == 0 { expect stderr.starts_with(clashes) }
+      expect ok("list") == listing(shop)
+      expect_scans(shop)
+    }
   })
 }
