@@ -24,6 +24,8 @@ spec fn Draft.is_sound(self) -> Bool { is_sound(@table.layout, @pages) }
 
 spec fn Draft.has(self, record: Record) -> Bool { stores(@table.layout, @pages, record) }
 
+pub spec fn Draft.has_short_forms(self) -> Bool { @table.layout.has_short_forms }
+
 // Each read of a draft has given the page that was last written there.
 spec fn drafts_read_back() -> Bool {
   every Draft.page(draft, number) returned page { page == page_of(draft.pages, number) }
@@ -83,6 +85,7 @@ spec fn source_holds(table: [Page]) -> Bool {
 }
 
 pub fn Draft.copy_of(folder: io.Folder, source: TableFile) -> Draft {
+  claim if succeeds { result.has_short_forms() == source.layout.has_short_forms }
   claim never uses files except [begin, source_page, Draft.write]
   claim before source_page(from, _) { from.file.name == source.file.name }
   claim every table: List<Page> {
@@ -279,6 +282,7 @@ spec fn drafts_are_faithful() -> Bool {
 }
 
 pub fn Draft.put(edit self, folder: io.Folder, record: Record) {
+  claim @has_short_forms() == (old self).has_short_forms()
   claim if succeeds and drafts_are_faithful() and (old self).is_sound() {
     @is_sound() and every other: Record {
       @has(other)
@@ -302,6 +306,8 @@ fn Draft.lookup(self, barcode: Barcode) -> Record? {
 // A table with the items of an older one, each in its long form. It holds one page in memory at a
 // time, and adds to `clashes` each place that it leaves out.
 pub fn Draft.converted(folder: io.Folder, source: TableFile, edit clashes: Set<Clash>) -> Draft {
+  claim if succeeds { not result.has_short_forms() }
+
   var draft = begin(folder, Layout { ..source.layout, has_short_forms: false })
   for number in 0..=source.layout.bucket_pages() {
     draft.write(
@@ -312,7 +318,11 @@ pub fn Draft.converted(folder: io.Folder, source: TableFile, edit clashes: Set<C
 
   // A long form has other pages than its short one, so each of those records is placed afresh.
   for number in 0..=source.layout.bucket_pages() {
+    invariant not draft.has_short_forms()
+
     for record in source_page(source, number) {
+      invariant not draft.has_short_forms()
+
       if is_short_form(record.barcode) { draft.join(folder, record, edit clashes) }
     }
   }

@@ -1,4 +1,5 @@
 // A barcode of 12 digits (UPC-A) is the short form of the same digits after a 0 (EAN-13).
+import ./forms_model { are_forms, is_same_item }
 import ./record { Barcode, Record }
 
 const short_digits = 12
@@ -10,6 +11,9 @@ pub fn is_short_form(barcode: Barcode) -> Bool {
 
 // The one barcode that stands for an item, whichever form it's given in.
 pub fn long_form(barcode: Barcode) -> Barcode {
+  claim if is_short_form(barcode) { are_forms(barcode, result) } else { result == barcode }
+  claim not is_short_form(result)
+
   if not is_short_form(barcode) { return barcode }
   var long = barcode
   long[0] = '0'
@@ -17,11 +21,20 @@ pub fn long_form(barcode: Barcode) -> Barcode {
   long
 }
 
+// The two forms of an item are joined, and no other two barcodes are.
+pub proof fn only_forms_are_joined(a: Barcode, b: Barcode) {
+  claim (long_form(a) == long_form(b)) == is_same_item(a, b)
+}
+
 pub fn in_long_form(record: Record) -> Record {
   Record { ..record, barcode: long_form(record.barcode) }
 }
 
 pub fn has_two_forms(barcode: Barcode) -> Bool {
+  claim every other: Barcode {
+    if not result and is_same_item(barcode, other) { other == barcode }
+  }
+
   long = long_form(barcode)
   long[0] == '0'
     and long[1..=short_digits].all(byte => byte.is_digit())

@@ -3,7 +3,8 @@
 // Page 0 is the reserve. The bucket pages follow in two halves, and a barcode has one home in each,
 // so its homes are never the same page.
 import siphash
-import ./forms { long_form }
+import ./forms { long_form, only_forms_are_joined }
+import ./forms_model { is_same_item }
 import ./record { Barcode }
 
 pub const reserve = 0
@@ -43,6 +44,16 @@ pub fn Layout.capacity(self, number: Int) -> Slots {
 // pages of its own, which a lookup can't afford to read.
 pub fn Layout.key(self, barcode: Barcode) -> Barcode {
   if @has_short_forms { barcode } else { long_form(barcode) }
+}
+
+// A lookup searches for what a writer saved under either form, and never for another item.
+pub proof fn a_key_names_one_item(layout: Layout, asked: Barcode, saved: Barcode) {
+  claim is_same_item(asked, layout.key(asked))
+  claim if not layout.has_short_forms {
+    (layout.key(asked) == long_form(saved)) == is_same_item(asked, saved)
+  }
+
+  only_forms_are_joined(asked, saved)
 }
 
 fn hash(seed: u64, barcode: Barcode) -> u64 {

@@ -1,5 +1,5 @@
 // The plan that `reset` reads, and where it sends each item.
-import ./forms { long_form }
+import ./forms { is_short_form, long_form }
 import ./record {
   Barcode, Invalid, Label, Record, parse_aisle, parse_barcode, parse_shelf, parse_stored_barcode,
 }
@@ -43,6 +43,11 @@ fn parse_line(line: [u8]) -> (Subject, Action) {
 
 // Reads to the end of the input, or fails at the first bad line.
 pub fn ResetPlan.read<E>(next_line: fn() -> List<u8>? fails E) -> ResetPlan {
+  // So a plan can't have a line for each form, or one that misses its item in the table.
+  claim every barcode: Barcode {
+    if succeeds and result.lines.has(:item(barcode)) { not is_short_form(barcode) }
+  }
+
   var lines = Map<Subject, Line>(), number = 0, has_ended = false
   while next_line() is some(untrimmed) {
     number += 1

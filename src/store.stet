@@ -10,7 +10,7 @@ import ./blocks { block_bytes }
 import ./cuckoo
 import ./draft { Draft, table_name }
 import ./file_model { Saved, is_lookup_read, spare_start }
-import ./forms { Clash, has_two_forms, in_long_form, long_form }
+import ./forms { Clash, has_two_forms, in_long_form, is_short_form, long_form }
 import ./layout { Layout }
 import ./model { says }
 import ./notices { UnreportedClash }
@@ -123,16 +123,26 @@ fn without_readers<E>(table: TableFile, write: fn() fails E) {
   table.file.unlock()
 }
 
+fn Writer.plan_put(self, record: Record) -> List<Step>? {
+  with Pages = @table { cuckoo.plan_put(@table.layout, record) }
+}
+
 fn Writer.run(self, steps: [Step]) { without_readers(@table, () => @table.run(steps)) }
 
 // Lookups carry on in the old file meanwhile, since it doesn't change.
 fn Writer.grow(edit self) {
+  claim if succeeds {
+    @table.layout.has_short_forms == old @table.layout.has_short_forms
+  }
+
   @table = rebuild(@folder, @table.file.stat(), () => Draft.doubled(@folder, @table))
 }
 
 // A draft with the table's items. If that's an older table, this converts it, and names the places
 // that it drops while they're still there.
 fn Writer.draft(self) -> Draft {
+  claim if succeeds { not result.has_short_forms() }
+
   if not @table.layout.has_short_forms { return Draft.copy_of(@folder, @table) }
   var clashes = Set<Clash>()
   converted = Draft.converted(@folder, @table, edit clashes)
@@ -141,13 +151,22 @@ fn Writer.draft(self) -> Draft {
 }
 
 fn Writer.convert(edit self) {
+  claim if succeeds { not @table.layout.has_short_forms }
+
   if not @table.layout.has_short_forms { return }
   @table = rebuild(@folder, @table.file.stat(), () => @draft())
+}
+
+// A change to the barcode's long form leaves no other form of it in such a table.
+spec fn is_ready_for(layout: Layout, barcode: Barcode) -> Bool {
+  not layout.has_short_forms or not has_two_forms(barcode)
 }
 
 // Converting reads every page. A barcode with one form can do without it, so that damage to pages
 // that aren't its own doesn't stop a change.
 fn Writer.convert_for(edit self, barcode: Barcode) {
+  claim if succeeds { is_ready_for(@table.layout, barcode) }
+
   @convert() catch Damage(damage) {
     if has_two_forms(barcode) { fail damage }
   }
@@ -163,12 +182,16 @@ pub fn grow(folder: Path) {
 pub data Placement { grown_to: Size?, steps: List<Step> }
 
 pub fn put(folder: Path, record: Record) -> Placement {
+  claim before Writer.plan_put(planner, planned) {
+    planned == Record { ..record, barcode: long_form(record.barcode) }
+      and is_ready_for(planner.table.layout, record.barcode)
+  }
+
   var writer = Writer.open(folder)
   pages_before = writer.table.layout.bucket_pages()
   writer.convert_for(record.barcode)
   loop {
-    plan = with Pages = writer.table { cuckoo.plan_put(writer.table.layout, in_long_form(record)) }
-    if plan is some(steps) {
+    if writer.plan_put(in_long_form(record)) is some(steps) {
       writer.run(steps)
       pages = writer.table.layout.bucket_pages()
       return Placement { grown_to: if pages > pages_before { pages } else { none }, steps }
@@ -181,6 +204,10 @@ pub fn put(folder: Path, record: Record) -> Placement {
 // Puts each record that `next` gives, all or nothing. It works on a copy of the table, so lookups
 // carry on meanwhile, and it doesn't sync for each record.
 pub fn load<E>(folder: Path, next: fn() -> Record? fails E) {
+  claim before Draft.put(target, _, record) {
+    not target.has_short_forms() and not is_short_form(record.barcode)
+  }
+
   writer = Writer.open(folder)
   _ = rebuild(writer.folder, writer.table.file.stat(), () => {
     var staged = writer.draft()
@@ -191,6 +218,10 @@ pub fn load<E>(folder: Path, next: fn() -> Record? fails E) {
 
 // Returns whether the table had the barcode.
 pub fn delete(folder: Path, barcode: Barcode) -> Bool {
+  claim before cuckoo.plan_delete(layout, erased) {
+    erased == long_form(barcode) and is_ready_for(layout, barcode)
+  }
+
   var writer = Writer.open(folder)
   writer.convert_for(barcode)
   steps = with Pages = writer.table { cuckoo.plan_delete(writer.table.layout, long_form(barcode)) }
