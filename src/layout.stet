@@ -3,7 +3,7 @@
 // Page 0 is the reserve. The bucket pages follow in two halves, and a barcode has one home in each,
 // so its homes are never the same page.
 import siphash
-import ./forms { long_form, only_forms_are_joined }
+import ./forms { long_form }
 import ./forms_model { is_same_item }
 import ./record { Barcode }
 
@@ -52,8 +52,6 @@ pub proof fn a_key_names_one_item(layout: Layout, asked: Barcode, saved: Barcode
   claim if not layout.has_short_forms {
     (layout.key(asked) == long_form(saved)) == is_same_item(asked, saved)
   }
-
-  only_forms_are_joined(asked, saved)
 }
 
 fn hash(seed: u64, barcode: Barcode) -> u64 {
