@@ -4,6 +4,7 @@ import io
 import system
 import ./draft { Draft }
 import ./file_model { are_readers_locked_out }
+import ./forms { long_form }
 import ./layout { Layout, Slots, max_half, max_slots, reserve }
 import ./notices { UnreportedClash }
 import ./pages { Damage, Step }
@@ -81,10 +82,11 @@ fn page_name(number: Int) -> Text {
   if number == reserve { "reserve" } else { "page {number}" }
 }
 
+// A chain may move short forms, in an older table that's too damaged to convert.
 fn describe(step: Step) -> Text {
   var changes = List<Text>()
-  if step.erase is some(barcode) { changes.push("erase {record.text(barcode)}") }
-  if step.add is some(added) { changes.push("add {record.text(added.barcode)}") }
+  if step.erase is some(barcode) { changes.push("erase {record.text(long_form(barcode))}") }
+  if step.add is some(added) { changes.push("add {record.text(long_form(added.barcode))}") }
   "{page_name(step.number)}: {changes.join(", ")}"
 }
 

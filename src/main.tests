@@ -48,6 +48,11 @@ test "a put can explain its page writes" {
   })
 }
 
+test "a step is explained in long form, even if it moves a short one" {
+  step = Step { number: 1, erase: item(725272730706).barcode, add: item(885909950805) }
+  expect describe(step) == "page 1: erase 0725272730706, add 0885909950805"
+}
+
 test "a table is never created over another, and no other command creates one" {
   with_table("", () => {
     _ = ok("put a 1 1")
