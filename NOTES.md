@@ -58,7 +58,7 @@
 - A plan with a line for each form of a barcode has a repeated line.
 - An older table is converted, all or nothing, by the first `put`, `delete` or `grow`, or the first
   `load` or `reset` that succeeds, even one that changes no item. `list`, `check` and a preview show
-  its items as they will be then.
+  its items as they will be then, so a dropped place isn't on a reset's work list.
 - A conversion names each place that it drops before it takes effect. If standard error can't be
   written, it changes nothing, and its command exits with 101.
 - A damaged older table can't be converted, so a `put` or `delete` of a barcode with two forms fails

@@ -37,7 +37,7 @@ Build it with `stet build -o cuckoo`. A table lives in a folder, which every com
 A change is durable when its command exits with 0. The other codes are 1 for a barcode that isn't
 there or an empty place, 2 for bad input, 3 for a file error, 4 for a damaged table and 101 if the
 output couldn't be written. Commands may run at the same time, and lookups carry on during a `load`,
-a `reset` or growth.
+a `reset`, a conversion or growth.
 
 A word that begins with a dash may be taken for an option, and `-h` only prints help and exits with
 0. So in a script, write `put -- "$barcode" "$aisle" "$shelf"`, and likewise for `get`, `delete` and
@@ -60,6 +60,31 @@ A table with one slot to a page shows a chain, the reserve and growth:
 With five million records in the system's cache, a scan took 8 µs, a `load` of them all 33 s, and
 doubling their 512 MB file 2 s. Only `list`, `check` and `reset` hold the records in memory, at about
 170 bytes each. A `reset` holds its plan and its work list too.
+
+## With or without the leading zero
+
+A barcode of exactly 12 digits (UPC-A) and the same digits after one more `0` (EAN-13) are two forms
+of one item, in every command. `get` and `scan` print the form that was asked for. `list`, the work
+list and `--explain` print the long one, of 13 digits. No other barcodes are joined.
+
+    $ ./cuckoo shop get 012345678905
+    012345678905 7 B
+
+**A table from an earlier version has to be converted once.** Its next `put`, `delete`, `load`,
+`reset` or `grow` does that, all or nothing. Until then, `get` and `scan` find a barcode only in the
+form that was saved, and say so on standard error after a miss, as `check` does. To convert it now,
+load nothing:
+
+    $ ./cuckoo store load < /dev/null
+    cuckoo: one item, two places: 0012345678905 7 B wins over 012345678905 1 A
+
+If an item was saved in both forms with different places, the table doesn't say which is the newer.
+The long form's is kept, and the other is named as above and dropped, so look at those shelves and
+`put` any that are wrong. `check` and `list` print the same lines beforehand, and change nothing.
+
+Converting five million short forms took 23 s and 13 MB, as loading them did. It needs disk space for
+a second table, and a table with no damage. Earlier versions of the program refuse a converted or a
+new table as damaged, so restart any `scan` that's running one.
 
 ## Resetting aisles
 
@@ -100,7 +125,9 @@ the last one left, so that the spare is blank or the same as its page.
 - src/table_file.stet writes a plan one protected page at a time, and src/draft.stet builds whole
   new tables. src/store.stet holds the locks.
 - src/reset_plan.stet reads a reset's plan, and src/work_list.stet works out what it changes.
-- src/model.stet, src/file_model.stet and src/reset_model.stet define the terms of the claims, and
+- src/forms.stet gives a barcode's long form. A table of version 2 has no short ones, so one item
+  still has just two pages. src/draft.stet converts a table of version 1.
+- src/model.stet and the files that end in _model.stet define the terms of the claims, and
   src/proofs/ has the lemmas.
 
 ## What's proved
@@ -115,7 +142,9 @@ agree. The pages that `create` makes are a sound table, and the plans and growth
 - If the file holds a sound table and stays still, a lookup that answers gives the barcode's record,
   or none if the table has none. That holds even if blocks fail their checksums. It doesn't report
   damage if the file has its header, its size and a whole copy of each page. A whole spare is taken
-  to be the right copy of a page that isn't whole: NOTES.md's open questions say what that allows.
+  to be the right copy of a page that isn't whole: NOTES.md says what that allows.
+- The record that a lookup searches for is the long form's, or in an unconverted table, that of the
+  form that was asked for.
 - A header or a page decodes to exactly what was encoded.
 
 **Plans,** for any sound table that stays still while it's read
@@ -137,6 +166,16 @@ back as it was made.
   on past a page that it can't read.
 - A `load` starts from an exact copy. Putting a record into that leaves it sound, with that record
   and no change to any other barcode.
+
+**A barcode's two forms**
+
+- Two barcodes have the same long form just if they're the same, or one is exactly 12 digits and the
+  other is those after a `0`.
+- `put` and `delete` plan their change for the long form, and if the barcode has two forms, only in a
+  table that's marked as converted. A `load` puts no short form, and a reset's plan keeps none.
+- The pages that a conversion makes are a sound table with only long forms of the old one's records.
+  Every record that wasn't in short form is kept. Every short one is there in long form, or else is
+  noted as a clash, with the record that won. This supposes what a reset's copy does, below.
 
 **Resets,** given the plan's lines and the table's records, each once
 
@@ -165,7 +204,12 @@ back as it was made.
   takes the table's place. So it's tests that show nothing is lost to a kill, a power cut, a torn
   write or a failed sync, or comes back through damage after one. The faults are simulated, and
   test/kills.py also kills the real program.
-- That `create`, growth, `load` and `reset` write their settings and pages to the new file correctly.
+- That `create`, growth, conversion, `load` and `reset` write their settings and pages to the new
+  file correctly.
+- That a change through one form is seen through both from end to end, that each clash is printed
+  before a conversion takes effect, and that `list` and a reset see an unconverted table's items as
+  its conversion will have them. src/two_forms.tests has a slow model, and test/older.py writes a
+  large table in the earlier format.
 - That a lookup holds its lock on the table while it reads, and that the locks are enough to keep
   the table still for a lookup, a plan, growth or a reset.
 - That a writer leaves alone a table that's moved into place while it runs.
@@ -179,6 +223,6 @@ back as it was made.
 
 - Each block's checksum, and each page's number and count of records, on every read. Damage that
   leaves a valid CRC-32C isn't noticed there.
-- `list`, `check` and `reset` test that each record is well formed and on its own pages, and that
-  copies agree. Lookups and other writers rely on that. If the header is lost, `list` can't test
-  which pages are a record's own.
+- `list`, `check` and `reset` test that each record is well formed and on its own pages, that a
+  converted table has no short form, and that copies agree. Lookups and other writers rely on that.
+  If the header is lost, `list` can't test which pages are a record's own.
