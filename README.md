@@ -164,8 +164,8 @@ back as it was made.
 - The doubled table is sound, and has exactly the old one's records, the reserve's included. Its
   other settings are unchanged. Growth never runs out of room for those records, and never carries
   on past a page that it can't read.
-- A `load` starts from an exact copy. Putting a record into that leaves it sound, with that record
-  and no change to any other barcode.
+- A `load` starts from an exact copy, or from an older table's conversion. Putting a record into
+  that leaves it sound, with that record and no change to any other barcode.
 
 **A barcode's two forms**
 

@@ -49,6 +49,7 @@ pub fn Layout.key(self, barcode: Barcode) -> Barcode {
 // A lookup searches for what a writer saved under either form, and never for another item.
 pub proof fn a_key_names_one_item(layout: Layout, asked: Barcode, saved: Barcode) {
   claim is_same_item(asked, layout.key(asked))
+  claim if layout.has_short_forms { layout.key(asked) == asked }
   claim if not layout.has_short_forms {
     (layout.key(asked) == long_form(saved)) == is_same_item(asked, saved)
   }
