@@ -1,0 +1,76 @@
+# Reviews
+
+## 2027-01-09, at 57903b1
+
+Two bugs: a hang, and a search that's far too slow. I saw no lost data or wrong answer beyond the
+gaps that NOTES.md names. Below, `old` is the program built at 3f43800, which makes older tables.
+
+### Bugs
+
+**1. A `scan` of an older table whose standard error isn't being read stops every writer, and can
+deadlock a pipeline.** This scans a delivery and adds the items that are new:
+
+    old shop create
+    seq -f '%012.0f 7 B' 1 50000 | old shop load
+    seq -f '%012.0f' 45001 51000 > delivery
+    cuckoo shop scan < delivery 2>&1 |
+      while read b a s; do [ "$a" = '?' ] && cuckoo shop put $b 1 A; done
+
+- Right: it ends with 1,000 items added, as it did with `old` three times out of three. README.md
+  says that commands may run at the same time, and NOTES.md only lets readers keep a writer out
+  while they overlap. This `scan` has already read its pages.
+- Seen: two runs of three hung until they were killed after 15 s, with nothing added. The first `put`
+  said `waiting for the lock on …/table`.
+- It happens every time with a program that starts `scan` with three pipes, sends it 12-digit
+  barcodes that aren't stocked, and reads each answer but not standard error. The 513th got no
+  answer. From then on a `put` from another process hung too, and so did the empty `load` that would
+  convert the table. `old` answered all 2,000. A stalled reader of `scan … 2>&1`, as a pager would
+  be, also keeps writers out. A converted table doesn't have the problem.
+
+**2. With a search limit of 4, a large `load` takes minutes and gigabytes.**
+
+    cuckoo shop create --seed 1 --max-moves 4
+    seq -f '%012.0f 7 B' 1 5000000 > items
+    cuckoo shop load < items
+
+- Right: about the 26 s and 13 MB that it takes with the default limit of 2. `create` accepts limits
+  up to 255 with no warning, and README.md says that only `list`, `check` and `reset` hold the
+  records in memory. A wider search may cost more, but it needn't read a page over and over.
+- Seen: 184 s and 2,175 MB, four times the size of the table. A million records took 5 s and 13 MB
+  at a limit of 2, 18 s and 149 MB at 3, and 37 s and 536 MB at 5.
+- One `put` shows it too. Create with `--seed 1 --pages 16384 --max-moves 4`, and load the first
+  835,584 of those items, which fills it. A `put` of a new barcode then made 851,976 reads of the
+  16,384 pages, and took 539 MB for a file of 67 MB.
+
+### For the owner to decide
+
+The first three use an older table with `012345678905 1 A`, `0012345678905 7 B` and
+`036000291452 3 C`.
+
+- **Until it's converted, two scanners still send people to different shelves, with no warning.**
+  `get 012345678905` gives `1 A` and `get 0012345678905` gives `7 B`, each with exit code 0 and nothing
+  on standard error. And `get 0036000291452` misses, though that's the barcode that `list` prints. A
+  store that only scans stays so until someone runs the empty `load`.
+- **A place is dropped for good by any write, and only standard error tells.** After
+  `put abc 4 D 2>/dev/null`, which exits with 0, `1 A` is gone, though it may have been the newer.
+  `check` exits with 0 beforehand. Should a conversion that drops a place have to be asked for?
+- **Rescuing a damaged older table can swap the winner.** With the page of `0012345678905` damaged,
+  `list` prints `0012345678905 1 A`, a line that nobody saved. It exits with 4 and names the page, but
+  nothing marks that line as doubtful.
+- **On an older table, a full disk or an unreadable block stops changes to any barcode.** With a read
+  error on a page that isn't its own, `put xyz 1 A` fails with 3, though a bad checksum there would
+  be passed over. With no room for a second table, `delete abc` fails with 3.
+- **While an older table is damaged, each change to a barcode with one form tries the conversion
+  again.** With a million records and the last page damaged, a `put` took 100 ms, and `old`'s 1.4 ms.
+
+### Also tried, with nothing found
+
+- 360 tiny older tables made by `old`, each then given 12 random puts, deletes, loads, resets or
+  doublings, against an independent model. The barcodes had both forms, and lookalikes of 11 to 14
+  characters. Lists, scans, previews, work lists, exit codes and the count of clashes all agreed.
+- Forty kills of a `put` that converts, eight writers and a scanner racing to convert, and a backup
+  moved into place during a conversion.
+- A file cut short, a folder reached by a link, the file's mode after a conversion, `list | load`,
+  the table as its own input, and closed standard streams.
+- CR LF, byte-order marks, bad UTF-8, barcodes such as `end`, `?` and `-1`, and aisles such as `010`,
+  `+2` and sixteen nines.
