@@ -143,8 +143,8 @@ agree. The pages that `create` makes are a sound table, and the plans and growth
   or none if the table has none. That holds even if blocks fail their checksums. It doesn't report
   damage if the file has its header, its size and a whole copy of each page. A whole spare is taken
   to be the right copy of a page that isn't whole: NOTES.md says what that allows.
-- The record that a lookup searches for is the long form's, or in an unconverted table, that of the
-  form that was asked for.
+- A lookup searches for the barcode's long form. In an unconverted table, it searches only for the
+  form that was asked for, so there "none" doesn't mean that the item isn't stocked.
 - A header or a page decodes to exactly what was encoded.
 
 **Plans,** for any sound table that stays still while it's read
@@ -157,25 +157,30 @@ agree. The pages that `create` makes are a sound table, and the plans and growth
   reserve if no chain is within the limit, and only finds no room if the reserve is full too.
 - Planning only fails if a page can't be read.
 
-**Growth and `load`.** These are about the pages that are made for the new table, and not the bytes
-of its file. They suppose that the old table is sound and stays still, and that each new page reads
-back as it was made.
+**Building a new table.** Growth, `load`, conversion and `reset` each build a draft, which is a new
+table beside the old one. These rules are about the draft's pages, and not the bytes of its file.
+They suppose that the old table is sound and stays still, and that each new page reads back as it
+was made. Where a draft has to double on the way, they take the first rule as given.
 
 - The doubled table is sound, and has exactly the old one's records, the reserve's included. Its
   other settings are unchanged. Growth never runs out of room for those records, and never carries
   on past a page that it can't read.
-- A `load` starts from an exact copy, or from an older table's conversion. Putting a record into
-  that leaves it sound, with that record and no change to any other barcode.
+- A copy of a table is exact.
+- Putting a record into a draft leaves it sound, with that record and no change to any other barcode.
+- Applying a work list to a draft leaves it sound, with each listed item where the list says and no
+  other changed.
+- Converting an older table makes a sound one with the same items, and no short forms. Each item
+  keeps its place, unless it was saved in both forms. Then the long form's place is kept, and if the
+  short form's differs, it goes on the list of dropped places.
 
 **A barcode's two forms**
 
 - Two barcodes have the same long form just if they're the same, or one is exactly 12 digits and the
   other is those after a `0`.
-- `put` and `delete` plan their change for the long form, and if the barcode has two forms, only in a
-  table that's marked as converted. A `load` puts no short form, and a reset's plan keeps none.
-- The pages that a conversion makes are a sound table with only long forms of the old one's records.
-  Every record that wasn't in short form is kept. Every short one is there in long form, or else is
-  noted as a clash, with the record that won. This supposes what a reset's copy does, below.
+- `put` and `delete` plan their change for the long form. If the barcode has two forms, they only do
+  so in a table that's marked as converted.
+- A `load` never saves a short form, and a reset never looks for one. That they use the right long
+  form in its place is only tested.
 
 **Resets,** given the plan's lines and the table's records, each once
 
@@ -183,9 +188,6 @@ back as it was made.
   barcode's line, else its shelf's, else its aisle's, and isn't listed if it stays where it is.
 - No item is removed unless a line deletes it or clears its place.
 - The plan is refused for a typo just if a `move`, `clear` or `delete` names something that's absent.
-- Applying a work list to a sound copy of the table leaves it sound, with each listed item where the
-  list says and no other changed. This supposes that the copy's pages read back, and that each
-  doubling keeps its records, which is proved separately above.
 - Once it has settled what the last writer left, a reset writes only to drafts, and renames at most
   once. It only renames after the call that writes the applied work list has succeeded, and that
   call ignores no failed write.
@@ -205,11 +207,11 @@ back as it was made.
   write or a failed sync, or comes back through damage after one. The faults are simulated, and
   test/kills.py also kills the real program.
 - That `create`, growth, conversion, `load` and `reset` write their settings and pages to the new
-  file correctly.
-- That a change through one form is seen through both from end to end, that each clash is printed
-  before a conversion takes effect, and that `list` and a reset see an unconverted table's items as
-  its conversion will have them. src/two_forms.tests has a slow model, and test/older.py writes a
-  large table in the earlier format.
+  file correctly, and that a `load` or a `reset` starts from the table's copy or its conversion.
+- That a change through one form is seen through both from end to end, that each dropped place is
+  printed before a conversion takes effect, and that `list` and a reset see an unconverted table's
+  items as its conversion will have them. src/two_forms.tests has a slow model, and test/older.py
+  writes a large table in the earlier format.
 - That a lookup holds its lock on the table while it reads, and that the locks are enough to keep
   the table still for a lookup, a plan, growth or a reset.
 - That a writer leaves alone a table that's moved into place while it runs.
