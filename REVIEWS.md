@@ -74,3 +74,78 @@ The first three use an older table with `012345678905 1 A`, `0012345678905 7 B` 
   the table as its own input, and closed standard streams.
 - CR LF, byte-order marks, bad UTF-8, barcodes such as `end`, `?` and `-1`, and aisles such as `010`,
   `+2` and sixteen nines.
+
+## 2027-01-09, second review, at 2d23e1f
+
+The code is the same as above, so those two bugs stand. This review looked at converted tables, at
+input that changes, and at faults in the built program. It found two more bugs.
+
+### Bugs
+
+**1. If its input file is rewritten before a `load` begins to read, it saves only the start of the
+new list, with a shelf cut short, and exits with 0.**
+
+    cuckoo shop create
+    printf '111 7 top\n222 7 top\n' > items
+    sleep 2 | cuckoo shop load &                # any writer that has the turn
+    sleep 0.5; cuckoo shop load < items &
+    sleep 0.5; printf '111 12 top\n222 12 top\n333 12 top\n' > items
+    wait; cuckoo shop list
+
+- Right: all three new lines, as `cat` would read them, or else a refusal. A `load` is all or nothing,
+  and the file was whole and still before its first byte was read. If the new file is the shorter
+  one, the `load` does refuse, with 3. The gap in NOTES.md is only about a pipe whose writer dies.
+- Seen, three times out of three: `111 12 top` and `222 12 to`, and no `333`. Neither list had a shelf
+  `to`. The `load` printed nothing and exited with 0, and `check` passes.
+- It needs no other writer. With a table of 537 MB, rewriting the file 0.2 s after the `load` started
+  did the same. Lines that are only appended while it waits are left out too, with exit code 0.
+
+**2. If one block is missing from the middle of the file, `list` rescues nothing that comes after
+it.** `dd bs=4096 conv=noerror` makes just such a copy from a disk with one bad block.
+
+    cuckoo shop create --seed 1
+    seq -f '%.0f 7 B' 1 700 | cuckoo shop load
+    mkdir copy; { head -c 16384 shop/table; tail -c +20481 shop/table; } > copy/table
+    cuckoo copy list
+
+- Right: the 656 records of the other pages, which are all whole, and exit code 4. Rule 7 says that
+  damage to one part of the file never keeps `list` from the records of the rest. It does print those
+  656 if the block is zeroed instead.
+- Seen: 43 records, with pages 2 to 15 called damaged, and exit code 4. If the missing block is the
+  blank spare, it prints none of the 700.
+
+### For the owner to decide
+
+NOTES.md names all but the first, but they could still hurt.
+
+- **The spare doesn't stand in for a page that the disk can't read,** which is how a half-written
+  sector may show. With a read error injected on the page that was written last, `list` gave 656 of
+  700 records, though the spare had the other 44. `put` and `delete` of other barcodes and `grow` all
+  failed with 3, so nothing repairs it. With a bad checksum there, `list` gave 700 and `put` worked.
+  A read error on the spare itself stops `put` too, and `check` then prints no counts.
+- **A backup by plain `cp` loses records that nobody was changing.** Ten copies of a nearly full table
+  of 835,000, taken during a run of puts, each lacked from 4 to 35 old records, and each passed
+  `check`. README.md doesn't say how to take a backup. Only NOTES.md has the `flock` that's needed.
+- **A long work list that's piped into a writer deadlocks.** With 5,000 moves,
+  `cuckoo shop reset < plan | while read …; do cuckoo shop put …; done` hung until it was killed.
+- **`reset < plan | head -3` moved 1,000 items and exited with 0.** The other 997 lines are gone, and
+  so are the old places.
+- **Three loops of `list` on a million records kept a `put` waiting for 24 s,** until they ended.
+  Three busy scans didn't delay one by more than 20 ms.
+- **A cut or padded line is saved without a word.** A piped `123 7 to` with no newline is kept, and a
+  UPC-A with a zero-width space after it is a different item that no scanner finds.
+
+### Also tried, with nothing found
+
+- 2,508 runs of the built program with an error or a kill injected at each file call in turn, for
+  `put` with a chain or growth, `delete`, `load`, `reset`, `grow`, `get`, `scan` and `list`. Each left
+  the old table or the new, no failed sync gave exit code 0, and the next writer worked.
+- About 21,000 random commands on 300 tiny tables against a plain map, with 7,689 kills and 5,518 torn
+  pages. Duplicates were often present, and about half of the tables began as older ones.
+- Every Unicode character in a `scan`, and each allowed one in all three fields through `load` and
+  `list`. Odd folder names, `link/../shop`, words such as `--` and `help`, and aisles such as `1_0`.
+- A `load` given SIGINT, SIGTERM or SIGHUP, a terminal that hangs up, a reset socket, UTF-16, or a file
+  that's partly read. Non-blocking pipes, and lines that reach `scan` in pieces.
+- Writers in two folders that share a table by a hard link, and the file's owner after growth.
+- Plans of a million lines, a reset of a nearly full table, a conversion with 250,000 clashes, a line
+  of 300 MB, and three million scans in one process. Only the last took over 8 s, at 25 s and 13 MB.
