@@ -28,6 +28,7 @@
 11. A barcode of exactly 12 digits and the same digits after one more `0` are two forms of one item.
     A change made through either is seen through both.
 12. No other two barcodes are ever taken for the same item.
+13. A `load` that exits with 0 has read its input to the end.
 
 ## Other rules
 
@@ -46,6 +47,10 @@
   passes.
 - The last line of a `load` may lack its newline. So if a pipe's writer dies in the middle of
   `123 7 top`, the shelf is saved as `to`, with exit code 0.
+- If the file that's the input of a `load` or a `reset` changes between the command's start and the
+  end of its reading, the command fails with 3 and changes nothing. That's judged by the file's size
+  and time. A file that's partly read already, or open for writing too, is read like a pipe, so a
+  change to it isn't noticed.
 - Control characters are refused in a barcode, and that includes the GS that scanners send between
   the fields of some GS1-128 codes. Other invisible characters, such as a zero-width space, are kept,
   and make a different barcode that looks the same.

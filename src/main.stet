@@ -5,6 +5,7 @@ import system
 import ./draft { Draft }
 import ./file_model { are_readers_locked_out }
 import ./forms { long_form }
+import ./input { Input }
 import ./layout { Layout, Slots, max_half, max_slots, reserve }
 import ./notices { UnreportedClash }
 import ./pages { Damage, Step }
@@ -20,6 +21,9 @@ import ./work_list { Change, Typos }
 // Outside a draft, no command writes a block unless it has locked the readers out.
 claim never uses io.File.write_at except [TableFile.write_synced, draft.begin, Draft.write]
 claim before TableFile.write_synced(table, _, _) { are_readers_locked_out(table) }
+
+// Only a scan, which saves nothing, reads its input without making sure that it stays still.
+claim never uses Stdin except [Input.new, Input.read_line, scan]
 
 // Keeps the aisle and shelf of each barcode, in a cuckoo hash file in the folder DIR.
 data Options { folder: cli.File, command: Command }
@@ -147,9 +151,14 @@ fn answer(folder: Path, barcode: [u8]) -> u8 {
 }
 
 fn load(folder: Path) -> u8 {
-  var input = io.stdin(), line_number = 0
+  // Nothing is saved until the input has ended, or after a failure to read it.
+  claim before io.Folder.rename(_, _, _, _) {
+    last Input.read_line returned none and Input.read_line never failed
+  }
+
+  var lines = Input(), line_number = 0
   store.load(folder, () => {
-    while input.read_line() is some(line) {
+    while lines.read_line() is some(line) {
       line_number += 1
       if not line.trim().is_empty() { return some(Record.parse(line)) }
     }
@@ -186,8 +195,8 @@ fn reset(folder: Path, is_preview: Bool) -> u8 {
       and any Draft.apply(_, _, applied) returned _ { write_work_list(applied) returned _ }
   }
 
-  var input = io.stdin()
-  plan = ResetPlan.read(() => input.read_line()) catch BadPlan(bad) { return report_bad_plan(bad) }
+  var lines = Input()
+  plan = ResetPlan.read(() => lines.read_line()) catch BadPlan(bad) { return report_bad_plan(bad) }
   if is_preview {
     write_work_list(store.preview(folder, plan))
   } else {
