@@ -106,6 +106,16 @@ test "readers change nothing in an older table, and say what its conversion will
   })
 }
 
+test "a scan gives an older table's notice once, and a get each time" {
+  with_older_table(mixed_table(), () => {
+    stdout = "556 ?\n000000000001 ?\n0000000000002 ?\n000000000001 ?\n"
+    expect run_command("db scan", input: stdout.replace(" ?", ""))
+      == CommandResult { exit_code: 1, stdout, stderr: advice }
+    expect run_command("db get 000000000001").stderr == "{advice}cuckoo: 000000000001: not found\n"
+    expect run_command("db get 556").stderr == "cuckoo: 556: not found\n"
+  })
+}
+
 test "any writer converts an older table, and names the place that it drops" {
   (command, input) = each(
     ("put 555 9 Z", ""),

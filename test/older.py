@@ -2,6 +2,7 @@
 # Writes a large table in the first version of the format, without the program's help, and has the
 # built program read it and convert it.
 import os
+import select
 import struct
 import subprocess
 
@@ -97,3 +98,24 @@ assert run("load") == (0, "", clashes)
 assert run("scan", text=barcodes(shorts + longs)) == (0, "".join(shorts + longs), "")
 assert run("list") == (0, "".join(longs), "")
 assert "pages: 1024 of 51 slots\n" in run("check")[1]
+
+
+def restore(contents):
+    with open("db/table", "wb") as file:
+        file.write(contents)
+
+
+# A scanner that only reads its answers gets them all, and holds up no writer.
+small = older_table(dropped[:1] + longs[:1])
+restore(small)
+pipes = {name: subprocess.PIPE for name in ["stdin", "stdout", "stderr"]}
+with subprocess.Popen(command + ["scan"], text=True, bufsize=1, **pipes) as scan:
+    try:
+        for n in range(1, 2001):
+            scan.stdin.write(f"{n:012}\n")
+            assert select.select([scan.stdout], [], [], 20)[0], f"barcode {n} got no answer"
+            assert scan.stdout.readline() == f"{n:012} ?\n"
+        assert run("put", "555", "1", "A")[0] == 0
+    finally:
+        scan.kill()
+    assert len(scan.stderr.readlines()) == 1
