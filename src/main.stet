@@ -22,6 +22,9 @@ import ./work_list { Change, Typos }
 claim never uses io.File.write_at except [TableFile.write_synced, draft.begin, Draft.write]
 claim before TableFile.write_synced(table, _, _) { are_readers_locked_out(table) }
 
+// Every reader locks the table through one function, which sees to it that they print nothing.
+claim never uses io.File.lock except [store.without_writers, store.without_readers]
+
 // Only a scan, which saves nothing, reads its input without making sure that it stays still.
 claim never uses Stdin except [Input.new, Input.read_line, scan]
 

@@ -39,11 +39,16 @@ pub fn create(path: Path, layout: Layout) {
   _ = rebuild(folder, replacing: none, () => Draft.empty(folder, layout))
 }
 
-// No page changes until the result is dropped.
-fn open_to_read(folder: Path) -> io.File {
-  file = io.open(table_path(folder))
+// No page changes while `read` runs. It can't print, since output that nobody reads would then keep
+// the writers out.
+fn without_writers<T: Owned, E>(take file: io.File, read: fn(take io.File) -> T fails E) -> T {
+  claim never uses Console
+  claim never uses Stdout
+  claim never uses Stderr
+  claim never uses Log except [io.File.lock]
+
   file.lock(shared: true)
-  file
+  read(file)
 }
 
 pub fn get(folder: Path, barcode: Barcode) -> Record? {
@@ -73,33 +78,38 @@ pub fn get(folder: Path, barcode: Barcode) -> Record? {
     }
   }
 
-  table = TableFile.open(open_to_read(folder))
-  found = with Pages = table { cuckoo.lookup(table.layout, table.layout.key(barcode)) }
-  if found is none and table.layout.has_short_forms and has_two_forms(barcode) {
-    notices.report_older_table()
-  }
+  without_writers(io.open(table_path(folder)), file => {
+    table = TableFile.open(file)
+    found = with Pages = table { cuckoo.lookup(table.layout, table.layout.key(barcode)) }
+    if found is none and table.layout.has_short_forms and has_two_forms(barcode) {
+      notices.report_older_table()
+    }
 
-  found
+    found
+  })
 }
 
 // Finds the records of every whole page, whatever has happened to the rest of the file.
 pub fn read_all(folder: Path) -> Survey {
-  file = open_to_read(folder)
-  var found = Survey {}
-  layout = found.attempt(() => read_header(file))
-  if layout is some(known) and file.size() != file_size(known) { found.damage.push(:size) }
-  table = TableFile.open_remains(file, layout)
-  with Pages = table { found.read_pages(layout, table.pages_present()) }
-  found
+  without_writers(io.open(table_path(folder)), file => {
+    var found = Survey {}
+    layout = found.attempt(() => read_header(file))
+    if layout is some(known) and file.size() != file_size(known) { found.damage.push(:size) }
+    table = TableFile.open_remains(file, layout)
+    with Pages = table { found.read_pages(layout, table.pages_present()) }
+    found
+  })
 }
 
 // Unlike `read_all`, it stops at a damaged header or a wrong size, and a page counts as damaged
 // even if the spare stands in for it.
 pub fn check(folder: Path) -> (Layout, Survey) {
-  table = TableFile.open(open_to_read(folder))
-  var found = with Pages = table { survey.survey(table.layout) }
-  if table.repairable_page() is some(number) { found.damage.push(:repairable_page(number)) }
-  (table.layout, found)
+  without_writers(io.open(table_path(folder)), file => {
+    table = TableFile.open(file)
+    var found = with Pages = table { survey.survey(table.layout) }
+    if table.repairable_page() is some(number) { found.damage.push(:repairable_page(number)) }
+    (table.layout, found)
+  })
 }
 
 // One turn at changing the table. Each method has made its change durable when it returns.
@@ -277,8 +287,7 @@ pub fn preview(folder: Path, plan: ResetPlan) -> List<Change> {
 
   // Opened through its folder, as by a writer, a table that's a link is refused here too.
   file = io.Folder.open_to_read(folder).open(table_name)
-  file.lock(shared: true)
-  found = whole_survey(TableFile.open(file))
+  found = without_writers(file, locked => whole_survey(TableFile.open(locked)))
   changes = work_list(plan, found.records)
   _ = notices.report_clashes(found.clashes)
   changes

@@ -1,6 +1,8 @@
 #!/usr/bin/env python3
 # Writes a large table in the first version of the format, without the program's help, and has the
 # built program read it and convert it.
+import contextlib
+import itertools
 import os
 import select
 import struct
@@ -119,3 +121,37 @@ with subprocess.Popen(command + ["scan"], text=True, bufsize=1, **pipes) as scan
     finally:
         scan.kill()
     assert len(scan.stderr.readlines()) == 1
+
+
+def full_pipe():
+    unread, pipe = os.pipe()
+    os.set_blocking(pipe, False)
+    with contextlib.suppress(BlockingIOError):
+        while True:
+            os.write(pipe, bytes(4096))
+    os.set_blocking(pipe, True)
+    return unread, pipe
+
+
+# No reader holds up a writer, whichever output it's waiting on and whatever it has to say.
+questions = "000000000001\n" + barcodes(longs[:1]) * 2000 + "a misread\n"
+readers = [
+    (["scan"], questions),
+    (["get", "000000000001"], ""),
+    (["list"], ""),
+    (["check"], ""),
+    (["reset", "--preview"], "put 555 2 A\nend\n"),
+]
+for (words, text), output in itertools.product(readers, ["stdout", "stderr"]):
+    restore(small)
+    unread, pipe = full_pipe()
+    streams = {"stdout": subprocess.DEVNULL, "stderr": subprocess.DEVNULL, output: pipe}
+    with subprocess.Popen(command + words, text=True, stdin=subprocess.PIPE, **streams) as reader:
+        try:
+            reader.communicate(text, timeout=0.3)
+        except subprocess.TimeoutExpired:
+            assert run("put", "555", "1", "A")[0] == 0
+        finally:
+            reader.kill()
+    os.close(unread)
+    os.close(pipe)
