@@ -29,6 +29,7 @@
     A change made through either is seen through both.
 12. No other two barcodes are ever taken for the same item.
 13. A `load` that exits with 0 has read its input to the end.
+14. Nobody's unread `scan` output keeps a change from being saved.
 
 ## Other rules
 

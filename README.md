@@ -72,8 +72,8 @@ list and `--explain` print the long one, of 13 digits. No other barcodes are joi
 
 **A table from an earlier version has to be converted once.** Its next `put`, `delete`, `load`,
 `reset` or `grow` does that, all or nothing. Until then, `get` and `scan` find a barcode only in the
-form that was saved, and say so on standard error after a miss, as `check` does. To convert it now,
-load nothing:
+form that was saved, and say so on standard error after a miss, as `check` does. A `scan` says it only
+once. To convert it now, load nothing:
 
     $ ./cuckoo store load < /dev/null
     cuckoo: one item, two places: 0012345678905 7 B wins over 012345678905 1 A

@@ -22,7 +22,7 @@ import ./work_list { Change, Typos }
 claim never uses io.File.write_at except [TableFile.write_synced, draft.begin, Draft.write]
 claim before TableFile.write_synced(table, _, _) { are_readers_locked_out(table) }
 
-// Every reader locks the table through one function, which sees to it that they print nothing.
+// Every reader locks the table through one function, under which nothing is printed.
 claim never uses io.File.lock except [store.without_writers, store.without_readers]
 
 // Only a scan, which saves nothing, reads its input without making sure that it stays still.
@@ -115,35 +115,43 @@ fn get(folder: Path, barcode: Str) -> u8 {
   claim never uses files except [store.get]
 
   asked = parse_barcode(as_typed(barcode))
-  found = store.get(folder, asked) else return report_missing(barcode)
+  lookup = store.get(folder, asked)
+  if lookup.may_be_in_other_form { notices.report_older_table() }
+  found = lookup.found else return report_missing(barcode)
   Console.print(line_as_asked(found, asked))
   0
 }
 
 // Prints one line for each barcode, so that a scanner stays in step with its answers. It holds no
-// lock while it waits for the next. Returns the highest exit code that a `get` would have had.
+// lock while it prints or waits. Returns the highest exit code that a `get` would have had.
 fn scan(folder: Path) -> u8 {
   claim never uses files except [answer, io.each_stdin_line]
 
-  var exit_code: u8 = 0
+  var exit_code: u8 = 0, has_given_notice = false
   io.each_stdin_line(line => {
     claim answer.calls.size <= 1
 
     barcode = line.trim()
     if barcode.is_empty() { return }
-    exit_code = max(exit_code, reporting(() => answer(folder, barcode)))
+    exit_code = max(exit_code, reporting(() => answer(folder, barcode, edit has_given_notice)))
   })
 
   exit_code
 }
 
-fn answer(folder: Path, barcode: [u8]) -> u8 {
+fn answer(folder: Path, barcode: [u8], edit has_given_notice: Bool) -> u8 {
   claim store.get.calls.size <= 1
   claim never uses files except [store.get]
 
   line = {
     asked = parse_barcode(barcode)
-    store.get(folder, asked).map(found => line_as_asked(found, asked))
+    lookup = store.get(folder, asked)
+    if lookup.may_be_in_other_form and not has_given_notice {
+      notices.report_older_table()
+      has_given_notice = true
+    }
+
+    lookup.found.map(found => line_as_asked(found, asked))
   } catch e {
     Console.print("!")
     fail e

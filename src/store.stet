@@ -51,7 +51,10 @@ fn without_writers<T: Owned, E>(take file: io.File, read: fn(take io.File) -> T 
   read(file)
 }
 
-pub fn get(folder: Path, barcode: Barcode) -> Record? {
+// After a miss in an older table, the item may still be there in its other form.
+pub data Lookup { found: Record?, may_be_in_other_form: Bool }
+
+pub fn get(folder: Path, barcode: Barcode) -> Lookup {
   // Of the file, it reads the header, the barcode's two pages and the reserve, each at most once.
   // It only reads the spare in place of one of those pages that isn't whole.
   claim never uses files except [io.open, io.File.lock, io.File.size, io.File.read_exact]
@@ -67,7 +70,7 @@ pub fn get(folder: Path, barcode: Barcode) -> Record? {
   // It gives the answer of the table that the file holds, even if some of the file is damaged.
   claim every saved: Saved {
     if succeeds and io.holds(table_path(folder).display(), saved.contents) and saved.is_valid() {
-      says(saved.layout, saved.table, saved.layout.key(barcode), result)
+      says(saved.layout, saved.table, saved.layout.key(barcode), result.found)
     }
   }
 
@@ -81,11 +84,12 @@ pub fn get(folder: Path, barcode: Barcode) -> Record? {
   without_writers(io.open(table_path(folder)), file => {
     table = TableFile.open(file)
     found = with Pages = table { cuckoo.lookup(table.layout, table.layout.key(barcode)) }
-    if found is none and table.layout.has_short_forms and has_two_forms(barcode) {
-      notices.report_older_table()
+    Lookup {
+      found,
+      may_be_in_other_form: found is none
+        and table.layout.has_short_forms
+        and has_two_forms(barcode),
     }
-
-    found
   })
 }
 

@@ -7,7 +7,7 @@ with Fs, Disk, FileInfo, FileControl = FakeDisk.new()
 // Looks item `n` up, and returns the numbers of the blocks that the disk was asked for.
 fn blocks_read(n: Int, expected: Record?) -> List<Int> {
   earlier = Disk.read_at.calls.size
-  expect get("db", item(n).barcode) == expected
+  expect get("db", item(n).barcode).found == expected
   reads = Disk.read_at.calls[earlier..]
   expect reads.all(call => call.args.at % 4096 == 0 and call.result is some(:ok(4096)))
   reads.map(call => call.args.at / 4096)
@@ -40,7 +40,7 @@ test "growth and load keep every record of a full reserve" {
   }
 
   expect check("db").1.records == before.records
-  for n in 0..53 { expect get("db", item(n).barcode) == item(n) }
+  for n in 0..53 { expect get("db", item(n).barcode).found == item(n) }
 }
 
 const barcodes = 16
@@ -75,5 +75,5 @@ test "a store agrees with a map through puts, deletes, loads, growth and power c
     expect found.records == model.values().sorted_by(record => record.barcode[..])
   }
 
-  for n in 0..barcodes { expect get("db", item(n).barcode) == model.get(n) }
+  for n in 0..barcodes { expect get("db", item(n).barcode).found == model.get(n) }
 }
