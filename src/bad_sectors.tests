@@ -1,0 +1,73 @@
+// These tests run the real main on a disk that can't read a block until it's written again.
+import system { Disk, OpenFile }
+import server/scenarios { CommandResult, read_file_bytes, run_command, write_file }
+import ./main
+
+with scenarios
+
+// A block that begins with this can't be read.
+const unreadable = "unreadable"
+
+type BadDisk {}
+
+BadDisk is Disk {
+  fn read_at(self, file: OpenFile, at: Int, edit into: [u8]) -> Disk.read_at {
+    outcome = Disk.read_at(file, at, edit into)
+    if into.starts_with(unreadable) { :failed(:other) } else { outcome }
+  }
+
+  forward open, open_like, open_to_change, open_above, save_target, draft, draft_in_turn
+  forward draft_like, create_to_replace, publish, copy_range, read_at_yielding, write_at, sync
+  forward sync_yielding, resize, reserve, truncate_and_reopen, size, stat_file, lock, is_locked
+  forward sync_parent, unlink, keep_open, free_space, close, real_path
+}
+
+fn main_on_bad_disk() -> u8 {
+  with Disk = BadDisk {} { main.main() }
+}
+
+fn ok(arguments: Str, input: Str = "") -> Text {
+  outcome = run_command("db {arguments}", input: input)
+  expect (outcome.exit_code, outcome.stderr) == (0, "")
+  copy outcome.stdout
+}
+
+fn table_bytes() -> List<u8> { read_file_bytes("db/table") else panic("there's a table") }
+
+fn spoil(block: Int, mark: Str) {
+  var bytes = table_bytes()
+  bytes[block * 4096..][..mark.size].copy_from(mark)
+  write_file("db/table", bytes)
+}
+
+const read_error = "cuckoo: \"db/table\": the system reported an error\n"
+
+// The spare holds page 1, which is block 3.
+fn with_stock(scene: fn()) {
+  scenarios.run(main_on_bad_disk, autostart: false, () => {
+    _ = ok("create --seed 1") + ok("load", List.filled_by(700, n => "{n + 1} 7 B\n").join(""))
+    expect ok("put 1 8 C --explain") == "page 1: erase 1, add 1\n"
+    scene()
+  })
+}
+
+test "the spare stands in for a page that can't be read, until a writer repairs it" {
+  with_stock(() => {
+    spoil(3, unreadable)
+    expect ok("list").lines().size == 700 and ok("get 1") == "1 8 C\n"
+    checked = run_command("db check")
+    expect (checked.exit_code, checked.stderr)
+      == (4, "cuckoo: page 1 is damaged, but the next write will repair it\n")
+    expect ok("put 700 9 Y") == "" and ok("scan", "1\n700\n") == "1 8 C\n700 9 Y\n"
+    expect ok("check").starts_with("records: 700\n")
+  })
+}
+
+test "a page that can't be read and isn't in the spare is a file error" {
+  with_stock(() => {
+    spoil(4, unreadable)
+    listed = run_command("db list")
+    expect (listed.exit_code, listed.stdout.lines().size, listed.stderr) == (3, 656, read_error)
+    expect run_command("db grow") == CommandResult { exit_code: 3, stderr: read_error }
+  })
+}
