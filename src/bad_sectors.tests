@@ -1,4 +1,5 @@
 // These tests run the real main on a disk that can't read a block until it's written again.
+import random
 import system { Disk, OpenFile }
 import server/scenarios { CommandResult, read_file_bytes, run_command, write_file }
 import ./main
@@ -69,5 +70,47 @@ test "a page that can't be read and isn't in the spare is a file error" {
     listed = run_command("db list")
     expect (listed.exit_code, listed.stdout.lines().size, listed.stderr) == (3, 656, read_error)
     expect run_command("db grow") == CommandResult { exit_code: 3, stderr: read_error }
+  })
+}
+
+table Command | arguments: Str    | input: Str {
+  get         | "get 1"           | ""
+  scan        | "scan"            | "1\n2\n3\n4\n5\n6\n7\n8\n"
+  list        | "list"            | ""
+  check       | "check"           | ""
+  preview     | "reset --preview" | "move 1 2\nend"
+  reset       | "reset"           | "move 1 2\nend"
+  put         | "put 8 9 Z -e"    | ""
+  delete      | "delete 1"        | ""
+  load        | "load"            | "8 9 Z\n"
+  grow        | "grow"            | ""
+}
+
+test "to every command, a read error on the spare's page is the same as a bad checksum" (seed: u8) {
+  var rng = random.new(u64(seed))
+  scenarios.run(main_on_bad_disk, autostart: false, () => {
+    _ = ok("create --pages 4 --slots 1 --reserve 3 --seed {seed}")
+    for n in 1..=rng.between(1, 6) { _ = ok("put {n} 1 A") }
+    before = table_bytes()
+    expect run_command(if rng.below(2) == 0 { "db put 1 1 B" } else { "db put 7 1 B" }).exit_code
+      == 0
+
+    // The put may have been killed between the spare and the page.
+    var start = table_bytes()
+    block = 2 + Int(start.load_le64(4096 + 8))
+    if rng.below(2) == 0 and start.size == before.size {
+      start[block * 4096..][..4096].copy_from(before[block * 4096..][..4096])
+    }
+
+    for command in Command.all {
+      outcomes = ["bad sector", unreadable].map(mark => {
+        write_file("db/table", start)
+        spoil(block, mark)
+        outcome = run_command("db {command.arguments}", input: command.input)
+        (outcome, run_command("db check"), run_command("db list"))
+      })
+
+      expect outcomes[1] == outcomes[0]
+    }
   })
 }

@@ -27,10 +27,14 @@ spec fn copy_at(layout: Layout, contents: [u8], offset: Int, number: Int) -> Pag
   if found == number { page } else { none }
 }
 
+pub spec fn spare_copy(layout: Layout, contents: [u8], number: Int) -> Page? {
+  copy_at(layout, contents, spare_start, number)
+}
+
 // The page in its place, or else its spare copy. It's none if the page is lost to damage.
 pub spec fn page_in(layout: Layout, contents: [u8], number: Int) -> Page? {
   copy_at(layout, contents, page_start(number), number)
-    else copy_at(layout, contents, spare_start, number)
+    else spare_copy(layout, contents, number)
 }
 
 // A table, and the bytes of a file.

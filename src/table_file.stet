@@ -4,7 +4,7 @@
 // torn always has a whole copy there, and since there's one spare, pages are written one at a time.
 import io
 import ./blocks { block_bytes, decode_header, decode_page, encode_header, encode_page }
-import ./file_model { are_writes_synced, page_in, page_start, spare_start, was_spare_just_written }
+import ./file_model { are_writes_synced, page_in, page_start, spare_copy, spare_start, was_spare_just_written }
 import ./layout { Layout, widest }
 import ./pages { Damage, Page, Pages, Step }
 
@@ -66,6 +66,13 @@ pub fn TableFile.page(self, number: Size) -> Page {
   claim every contents: List<u8> {
     if fails Damage(_) and io.holds(@file.name, contents) {
       contents.size < page_start(number + 1) or page_in(@layout, contents, number) is none
+    }
+  }
+
+  // However it fails, a page is only given up if the spare has no copy or can't be read itself.
+  claim every contents: List<u8> {
+    if fails and io.holds(@file.name, contents) and contents.size >= page_start(number + 1) {
+      spare_copy(@layout, contents, number) is none or io.File.read_exact(at: spare_start) failed _
     }
   }
 
