@@ -93,11 +93,13 @@
   beside the old one. After a kill, the next writer removes their unfinished file, table.draft.
 - Only the page that was written last can be repaired, which the next writer does. Meanwhile `get`,
   `scan`, `list` and a preview answer from its spare copy, and `check` reports it with exit code 4,
-  even if it was a power cut that tore it.
+  even if it was a power cut that tore it. A read error on that page counts as damage to it.
+- A read error on the spare itself fails `check` and every writer with 3.
 - Other damage fails the commands that read that page, including growth and `load`. To rescue the
   rest, `list` it into a new table.
 - A damaged header or a file of the wrong size fails every command, and only `list` gets any records
-  from it. After a block that the disk can't read, `list` exits with 3, or 4 if it found damage too.
+  from it. After a block that the disk can't read, and that the spare doesn't hold, `list` exits
+  with 3, or 4 if it found damage too.
 - A reset is refused for any damage that `list` would report, even if its plan is only `end`.
 - Aisles and shelves are matched byte for byte, so `07` isn't `7`.
 - A reset prints its work list once the new table is on the disk, and keeps its turn until the list

@@ -138,11 +138,14 @@ agree. The pages that `create` makes are a sound table, and the plans and growth
 **Lookups in the file**
 
 - For each barcode, `get` and `scan` read the header, its two bucket pages and the reserve, each at
-  most once. The only other block that they read is the spare, just after a page that isn't whole.
+  most once. The only other block that they read is the spare, just after a page that isn't whole
+  or can't be read.
 - If the file holds a sound table and stays still, a lookup that answers gives the barcode's record,
   or none if the table has none. That holds even if blocks fail their checksums. It doesn't report
   damage if the file has its header, its size and a whole copy of each page. A whole spare is taken
-  to be the right copy of a page that isn't whole: NOTES.md says what that allows.
+  to be the right copy of a page that isn't whole or can't be read: NOTES.md says what that allows.
+- Reading a page never fails if the file is long enough for it, and the spare has a whole copy that
+  can be read.
 - A lookup searches for the barcode's long form. In an unconverted table, it searches only for the
   form that was asked for, so there "none" doesn't mean that the item isn't stocked.
 - A header or a page decodes to exactly what was encoded.

@@ -114,3 +114,12 @@ test "to every command, a read error on the spare's page is the same as a bad ch
     }
   })
 }
+
+test "a spare that can't be read isn't cleared, since it may have the only copy of a page" {
+  with_stock(() => {
+    spoil(1, unreadable)
+    before = table_bytes()
+    expect run_command("db put 700 9 Y") == CommandResult { exit_code: 3, stderr: read_error }
+    expect table_bytes() == before and ok("list").lines().size == 700
+  })
+}

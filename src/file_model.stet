@@ -33,8 +33,7 @@ pub spec fn spare_copy(layout: Layout, contents: [u8], number: Int) -> Page? {
 
 // The page in its place, or else its spare copy. It's none if the page is lost to damage.
 pub spec fn page_in(layout: Layout, contents: [u8], number: Int) -> Page? {
-  copy_at(layout, contents, page_start(number), number)
-    else spare_copy(layout, contents, number)
+  copy_at(layout, contents, page_start(number), number) else spare_copy(layout, contents, number)
 }
 
 // A table, and the bytes of a file.
@@ -47,6 +46,16 @@ pub spec fn Saved.is_valid(self) -> Bool {
     and every number in 0..=@layout.bucket_pages() {
       if page_in(@layout, @contents, number) is some(page) { page == page_of(@table, number) }
     }
+}
+
+// The spare is taken to be right about a page that couldn't be read, as about one that isn't whole.
+pub spec fn Saved.has_right_spare(self) -> Bool {
+  every number in 0..=@layout.bucket_pages() {
+    if io.File.read_exact(at: page_start(number)) failed _
+        and spare_copy(@layout, @contents, number) is some(page) {
+      page == page_of(@table, number)
+    }
+  }
 }
 
 // The file has its header and its full size, and each page is whole in its place or in the spare.
@@ -65,7 +74,7 @@ pub spec fn is_lookup_read(barcode: Barcode, offset: Int) -> Bool {
   } else {
     any TableFile.open returned table {
       if offset == spare_start {
-        was_last_page_broken(table.layout)
+        was_last_page_broken(table.layout) or was_last_page_unreadable()
       } else {
         is_searched(table.layout, barcode, offset) and io.File.read_exact(at: offset) never called
       }
@@ -82,6 +91,11 @@ spec fn was_last_page_broken(layout: Layout) -> Bool {
   last io.File.read_exact(_, offset, _) returned some(block)
     and offset > spare_start
     and not (decode_page(layout, block) is some((number, _)) and page_start(number) == offset)
+}
+
+spec fn was_last_page_unreadable() -> Bool {
+  io.File.read_exact(at: spare_start) never failed
+    and after io.File.read_exact returned _ { io.File.read_exact failed _ }
 }
 
 pub spec fn are_writes_synced() -> Bool {

@@ -18,7 +18,7 @@ import ./pages { Damage, Pages, Step }
 import ./record { Barcode, Record }
 import ./reset_plan { ResetPlan }
 import ./survey { Survey }
-import ./table_file { TableFile, file_size, read_header }
+import ./table_file { Strict, TableFile, file_size, read_header }
 import ./work_list { Change, work_list }
 
 fn table_path(folder: Path) -> Path { "{folder}/{table_name}" }
@@ -56,7 +56,7 @@ pub data Lookup { found: Record?, may_be_in_other_form: Bool }
 
 pub fn get(folder: Path, barcode: Barcode) -> Lookup {
   // Of the file, it reads the header, the barcode's two pages and the reserve, each at most once.
-  // It only reads the spare in place of one of those pages that isn't whole.
+  // It only reads the spare in place of one of those pages that isn't whole or can't be read.
   claim never uses files except [io.open, io.File.lock, io.File.size, io.File.read_exact]
   claim before io.File.read_exact(_, offset, size) {
     size == block_bytes and is_lookup_read(barcode, offset)
@@ -69,7 +69,10 @@ pub fn get(folder: Path, barcode: Barcode) -> Lookup {
 
   // It gives the answer of the table that the file holds, even if some of the file is damaged.
   claim every saved: Saved {
-    if succeeds and io.holds(table_path(folder).display(), saved.contents) and saved.is_valid() {
+    if succeeds
+        and io.holds(table_path(folder).display(), saved.contents)
+        and saved.is_valid()
+        and saved.has_right_spare() {
       says(saved.layout, saved.table, saved.layout.key(barcode), result.found)
     }
   }
@@ -110,8 +113,9 @@ pub fn read_all(folder: Path) -> Survey {
 pub fn check(folder: Path) -> (Layout, Survey) {
   without_writers(io.open(table_path(folder)), file => {
     table = TableFile.open(file)
-    var found = with Pages = table { survey.survey(table.layout) }
-    if table.repairable_page() is some(number) { found.damage.push(:repairable_page(number)) }
+    repairable = table.repairable_page()
+    var found = with Pages = Strict { table, repairable } { survey.survey(table.layout) }
+    if repairable is some(number) { found.damage.push(:repairable_page(number)) }
     (table.layout, found)
   })
 }

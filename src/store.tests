@@ -26,6 +26,16 @@ test "a lookup reads the header and three pages of the disk, and the spare for o
   expect blocks_read(1, item(1)) == [0, 2 + first, 1]
 }
 
+test "check never passes over a read error, even one that the spare makes up for" {
+  create("db", small_layout(1, 1, 2, 0))
+  _ = put("db", item(1))
+  earlier = Disk.read_at.calls.size
+  Fs.failing_calls = [each(0..20)]
+  (_, found) = check("db") catch _ { return }
+  has_failed = Disk.read_at.calls[earlier..].any(call => call.result is some(:failed(_)))
+  expect found.damage.size + found.read_errors.size == Int(has_failed)
+}
+
 test "growth and load keep every record of a full reserve" {
   create("db", Layout { half: 1, slots: 1, reserve_slots: 51, max_moves: 3, seed: 1 })
   for n in 0..53 { _ = put("db", item(n)) }

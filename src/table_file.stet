@@ -4,7 +4,9 @@
 // torn always has a whole copy there, and since there's one spare, pages are written one at a time.
 import io
 import ./blocks { block_bytes, decode_header, decode_page, encode_header, encode_page }
-import ./file_model { are_writes_synced, page_in, page_start, spare_copy, spare_start, was_spare_just_written }
+import ./file_model {
+  are_writes_synced, page_in, page_start, spare_copy, spare_start, was_spare_just_written,
+}
 import ./layout { Layout, widest }
 import ./pages { Damage, Page, Pages, Step }
 
@@ -60,7 +62,13 @@ fn TableFile.copy_at(self, offset: Int, number: Size) -> Page? {
 
 pub fn TableFile.page(self, number: Size) -> Page {
   claim every contents: List<u8> {
-    if succeeds and io.holds(@file.name, contents) { page_in(@layout, contents, number) == result }
+    if succeeds and io.holds(@file.name, contents) {
+      if io.File.read_exact failed _ {
+        spare_copy(@layout, contents, number) == result
+      } else {
+        page_in(@layout, contents, number) == result
+      }
+    }
   }
 
   claim every contents: List<u8> {
@@ -76,18 +84,38 @@ pub fn TableFile.page(self, number: Size) -> Page {
     }
   }
 
-  if @copy_at(page_offset(number), number) is some(page) { return page }
-  @copy_at(spare_offset, number) else fail Damage.page(number)
+  // A half-written sector may give a read error instead of a bad checksum.
+  in_place = @copy_at(page_offset(number), number) catch io.Error(error) {
+    return @copy_at(spare_offset, number) else fail error
+  }
+
+  in_place else @copy_at(spare_offset, number) else fail Damage.page(number)
+}
+
+// The spare's page as it is in its own place. It's none if that's damaged or can't be read.
+fn TableFile.original(self, number: Size) -> Page? {
+  @copy_at(page_offset(number), number) catch io.Error(_) { none }
 }
 
 // The page that the spare is standing in for, if there is one.
 pub fn TableFile.repairable_page(self) -> Size? {
   (number, _) = try @page_at(spare_offset)
-  if @copy_at(page_offset(number), number) is none { number } else { none }
+  if @original(number) is none { number } else { none }
 }
 
 pub TableFile is Pages {
   fn read(self, number: Size) -> Page { @page(number) }
+}
+
+// A table in which the spare stands in for just one known page, so that it hides no other fault,
+// such as a read error that comes and goes.
+pub data Strict { table: read TableFile, repairable: Size? }
+
+pub Strict is Pages {
+  fn read(self, number: Size) -> Page {
+    offset = if @repairable == number { spare_offset } else { page_offset(number) }
+    @table.copy_at(offset, number) else fail Damage.page(number)
+  }
 }
 
 // Settles the last page write of an earlier run, so that the spare on the disk is blank or the same
@@ -96,9 +124,14 @@ pub fn TableFile.recover(self) {
   // A spare that reads as blank is cleared again, since the last try may not have reached the disk.
   (number, spare) = @page_at(spare_offset) else return @clear_spare()
 
-  // The write in place never began, so the spare may not be durable, and can't protect one now. If
-  // it were left, damage to the page would later bring out a change that was never made.
-  if @copy_at(page_offset(number), number) is some(page) and page != spare { return @clear_spare() }
+  match @original(number) {
+    // The write in place never began, so the spare may not be durable, and can't protect one now.
+    // If it were left, damage to the page would later bring out a change that was never made.
+    some(page) => if page != spare { return @clear_spare() }
+
+    // A page that couldn't be read may yet be whole, so the spare has to protect its repair.
+    none => @file.sync()
+  }
 
   // A page that reads back whole is written again too. If its sync failed, it's only in the
   // system's cache, and another sync alone wouldn't save it.

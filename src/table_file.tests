@@ -85,6 +85,20 @@ test "a spare whose page was never written can't stand in once a writer has reco
   expect next.page(1) fails Damage.page(1)
 }
 
+test "a power cut can't lose a page that's being repaired after a passing read error" {
+  Disk.garbles_torn_writes = true
+  table = new_table()
+  leave_spare(table, crowd()[1..], is_synced: false)
+  Fs.failing_calls = [1]  // The spare is read first, and then its page.
+  Disk.power_loss_after = each(0..4)
+  table.recover() catch _ {}
+
+  Fs.failing_calls = []
+  Disk.restart(each(0..24))
+  seen = reopen().page(1)
+  expect seen == crowd() or seen == crowd()[1..]
+}
+
 test "a step that changes nothing writes nothing" {
   table = new_table()
   changes = Fs.changes_tried
