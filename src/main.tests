@@ -254,6 +254,23 @@ test "list rescues the records of a file that's cut short, too long or without i
   })
 }
 
+test "list rescues the pages after a missing block, and other commands refuse the file" {
+  (block, records) = each((4, 656), (0, 700), (1, 700))
+  with_table("--seed 1", () => {
+    _ = ok("load", List.filled_by(700, n => "{n + 1} 7 B\n").join("")) + ok("put 1 8 C")
+    stock = Set.of(ok("list").lines().map(line => copy line))
+    whole = read_file_bytes("db/table") else panic("there's a table")
+    write_file("db/table", whole[..block * 4096] + whole[(block + 1) * 4096..])
+
+    listed = run_command("db list")
+    expect (listed.exit_code, listed.stdout.lines().size) == (4, records)
+    expect listed.stdout.lines().all(line => stock.has(line))
+    for command in ["get 1", "put 1 9 Z", "delete 1", "load", "grow", "check"] {
+      expect run_command("db {command}").exit_code == 4
+    }
+  })
+}
+
 test "scan has a line for each barcode, and carries on after a misread or damage" {
   with_table("--pages 2", () => {
     _ = ok("put a 1 A") + ok("put b 2 B")
