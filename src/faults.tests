@@ -316,14 +316,17 @@ test "whatever happens to the file, list prints just the records whose blocks ar
     var file = copy whole
     for _ in 0..rng.between(1, 3) {
       (block, other) = (rng.below(whole.size / 4096) * 4096, rng.below(whole.size / 4096) * 4096)
-      match rng.below(6) {
+      match rng.below(9) {
         0 => file.truncate(block)
         1 => file.truncate(rng.below(whole.size))
         2 => file.grow_by(rng.between(1, 3 * 4096), u8(rng.below(2)))
         3 => if not file.is_empty() { file[rng.below(file.size)] ^= 1 }
         4 => if block + 4096 <= file.size { file[block..][..4096].fill(0) }
-        // A misplaced block. One that landed in the spare would pass for a spare copy.
-        else => if block != 4096 and block + 4096 <= file.size {
+        5 | 6 => if block + 4096 <= file.size { file.remove_range(block, block + 4096) }
+        7 => if block <= file.size {
+          file = file[..block] + whole[other..][..4096] + file[block..]
+        }
+        else => if block + 4096 <= file.size {
           file[block..][..4096].copy_from(whole[other..][..4096])
         }
       }
@@ -331,17 +334,63 @@ test "whatever happens to the file, list prints just the records whose blocks ar
 
     write_file("db/table", file)
     listed = run_command("db list")
-    expect listed.stdout == stock_in(whole, block => is_same_block(file, whole, block))
 
-    // Only damage to block 1, the spare, is harmless.
-    is_harmless =
-      file.size == whole.size and file[..4096] == whole[..4096] and file[8192..] == whole[8192..]
+    // Block 1 is the spare, which may stand in for any page. If the header and the last page are in
+    // their places, nothing has shifted, and a page that's anywhere else is a stray.
+    blocks = whole.size / 4096
+    has_header = holds(file, 0, whole, 0)
+    has_shifted = not has_header or not holds(file, blocks - 1, whole, blocks - 1)
+    expect listed.stdout == stock_in(whole, block => any at in 0..file.size / 4096 {
+      holds(file, at, whole, block) and (at == block or at == 1 or has_shifted)
+    })
+
+    is_harmless = file.size == whole.size and has_header and every block in 2..blocks {
+      holds(file, block, whole, block) or holds(file, 1, whole, block)
+    }
+
     expect listed.exit_code == if is_harmless { 0 } else { 4 }
   })
 }
 
-fn is_same_block(file: [u8], whole: [u8], block: Int) -> Bool {
-  file.slice(block * 4096, (block + 1) * 4096) == whole[block * 4096..][..4096]
+// The file's block `at` is this block of the whole table.
+fn holds(file: [u8], at: Int, whole: [u8], block: Int) -> Bool {
+  file.slice(at * 4096, (at + 1) * 4096) == whole[block * 4096..][..4096]
+}
+
+test "whichever blocks are missing, list prints the rest, and the spare only for a missing page" {
+  set_time_limit(120s)
+  (barcode, home) = each(("e", 2), ("c", 3), ("d", 6))
+  with_crowded_table(() => {
+    _ = ok("load", "d 4 D\ne 5 E\n")
+    lines = ["a 1 A\n", "b 2 B\n", "c 3 C\n", "d 4 D\n", "e 5 E\n"]
+    homes = [5, 4, 3, 6, 2]  // Their blocks.
+
+    // A put was killed between the spare and its page.
+    before = read_file_bytes("db/table") else panic("there's a table")
+    _ = ok("put {barcode} 9 Z")
+    after = read_file_bytes("db/table") else panic("there's a table")
+    whole = after[..2 * 4096] + before[2 * 4096..]
+
+    for missing in 1..1 << 7 {
+      is_kept = List.filled_by(7, block => (missing >> block) & 1 == 0)
+      var file = List<u8>(), expected = ""
+      for block in 0..7 {
+        if is_kept[block] { file.extend(whole[block * 4096..][..4096]) }
+      }
+
+      for i, line in lines {
+        if is_kept[homes[i]] {
+          expected.add(line)
+        } else if homes[i] == home and is_kept[1] {
+          expected.add("{barcode} 9 Z\n")
+        }
+      }
+
+      write_file("db/table", file)
+      listed = run_command("db list")
+      expect (listed.exit_code, listed.stdout) == (4, expected)
+    }
+  })
 }
 
 test "a block that the disk can't read costs list only that block's records" {
