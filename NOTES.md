@@ -100,6 +100,9 @@
 - A damaged header or a file of the wrong size fails every command, and only `list` gets any records
   from it. After a block that the disk can't read, and that the spare doesn't hold, `list` exits
   with 3, or 4 if it found damage too.
+- If a file's header or last page isn't whole in its place, `list` looks for each page in every block,
+  and takes the copy that's nearest to the page's own place. Otherwise a page that's out of its place
+  is a stray, and isn't listed.
 - A reset is refused for any damage that `list` would report, even if its plan is only `end`.
 - Aisles and shelves are matched byte for byte, so `07` isn't `7`.
 - A reset prints its work list once the new table is on the disk, and keeps its turn until the list

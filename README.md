@@ -39,6 +39,10 @@ there or an empty place, 2 for bad input, 3 for a file error, 4 for a damaged ta
 output couldn't be written. Commands may run at the same time, and lookups carry on during a `load`,
 a `reset`, a conversion or growth.
 
+To rescue a damaged table, `list` it and `load` that into a new one. It finds every whole page even if
+blocks of 4,096 bytes are missing from the file, as after `dd bs=4096 conv=noerror`. If the missing
+bytes aren't whole blocks, it finds nothing after them, so copy from a bad disk in blocks of that size.
+
 A word that begins with a dash may be taken for an option, and `-h` only prints help and exits with
 0. So in a script, write `put -- "$barcode" "$aisle" "$shelf"`, and likewise for `get`, `delete` and
 `list`.

@@ -302,6 +302,7 @@ fn describe_damage(damage: Damage) -> Text {
   match damage {
     :header => "the header is damaged, or the file isn't a table"
     :size => "the table's file has the wrong size"
+    :shifted => "some pages aren't in their places"
     :page(number) => "{page_name(number)} is damaged"
     :repairable_page(number) => "{page_name(number)} is damaged, but the next write will repair it"
     :copies(barcode) => "the copies of {record.text(barcode)} disagree"

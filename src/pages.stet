@@ -8,6 +8,7 @@ pub type Page = List<Record>
 pub type Damage =
   | header
   | size
+  | shifted  // Whole pages are out of their places, as when a block is missing.
   | page(Int)
   | repairable_page(Int)  // The spare stands in for it, so nothing is lost.
   | copies(Barcode)

@@ -18,7 +18,7 @@ import ./pages { Damage, Pages, Step }
 import ./record { Barcode, Record }
 import ./reset_plan { ResetPlan }
 import ./survey { Survey }
-import ./table_file { Strict, TableFile, file_size, read_header }
+import ./table_file { Remains, Strict, TableFile, file_size, read_header }
 import ./work_list { Change, work_list }
 
 fn table_path(folder: Path) -> Path { "{folder}/{table_name}" }
@@ -102,8 +102,9 @@ pub fn read_all(folder: Path) -> Survey {
     var found = Survey {}
     layout = found.attempt(() => read_header(file))
     if layout is some(known) and file.size() != file_size(known) { found.damage.push(:size) }
-    table = TableFile.open_remains(file, layout)
-    with Pages = table { found.read_pages(layout, table.pages_present()) }
+    remains = Remains.open(file, layout)
+    if remains.has_shifted() { found.damage.push(:shifted) }
+    with Pages = remains { found.read_pages(layout, remains.page_numbers()) }
     found
   })
 }

@@ -42,11 +42,11 @@ pub fn Survey.attempt<T>(edit self, work: fn() -> T fails Damage | io.Error) -> 
   }
 }
 
-// Reads the first `count` pages. It carries on past damage, so that the rest of the table can be
-// rescued. Without the layout, it can't tell whether records are on their own pages.
-pub fn Survey.read_pages(edit self, layout: Layout?, count: Size) {
+// Reads the pages with these numbers. It carries on past damage, so that the rest of the table can
+// be rescued. Without the layout, it can't tell whether records are on their own pages.
+pub fn Survey.read_pages(edit self, layout: Layout?, numbers: [Size]) {
   var copies = List<Record>()
-  for number in 0..count {
+  for number in numbers {
     page = @attempt(() => sound_page(layout, number)) else continue
     if number == reserve { @waiting = page.size }
     copies.extend(page)
@@ -87,6 +87,6 @@ fn Survey.join_forms(edit self) {
 
 pub fn survey(layout: Layout) -> Survey {
   var found = Survey {}
-  found.read_pages(layout, layout.bucket_pages() + 1)
+  found.read_pages(layout, List.filled_by(layout.bucket_pages() + 1, number => number))
   found
 }
