@@ -79,3 +79,36 @@ test "the chain is as short as an exhaustive search finds, with duplicates about
     if steps is some(found) { table.run(found[..found.size - Int(rng.below(4) == 0)]) }
   }
 }
+
+fn most_reads_of_a_page(table: Memory, record: Record) -> Int {
+  var reads = List.filled(table.pages.size, 0)
+  with Pages = table {
+    earlier = Pages.read.calls.size
+    _ = find_chain(table.layout, record)
+    for call in Pages.read.calls[earlier..] { reads[call.args.number] += 1 }
+  }
+
+  reads.max() else panic("a table has pages")
+}
+
+// Every bucket page is full.
+fn full_table(layout: Layout) -> Memory {
+  var table = Memory(layout), room = layout.bucket_pages() * layout.slots, n = 0
+  while room > 0 {
+    n += 1
+    (first, second) = layout.homes(item(n).barcode)
+    number = if table.pages[first].size < layout.slots { first } else { second }
+    if table.pages[number].size < layout.slots {
+      table.pages[number].push(item(n))
+      room -= 1
+    }
+  }
+
+  table
+}
+
+test "a wide search of a full table reads no page more than twice" {
+  table = full_table(small_layout(32, 51, 4, 1))
+  expect chain(table, item(0)) is none
+  expect most_reads_of_a_page(table, item(0)) <= 2
+}
