@@ -112,3 +112,47 @@ test "a wide search of a full table reads no page more than twice" {
   expect chain(table, item(0)) is none
   expect most_reads_of_a_page(table, item(0)) <= 2
 }
+
+// The first way to fit the record in, trying each page's records in order.
+fn first_chain(table: Memory, record: Record, number: Size, moves: Int) -> List<Step>? {
+  page = table.pages[number]
+  if page.has(record) { return [] }
+  if page.size < table.layout.slots { return [Step { number, add: record }] }
+  if moves == 0 { return none }
+  for leaving in page {
+    (first, second) = table.layout.homes(leaving.barcode)
+    steps = first_chain(table, leaving, first + second - number, moves - 1) else continue
+    return steps + [Step { number, erase: leaving.barcode, add: record }]
+  }
+
+  none
+}
+
+test "any search gives the first of the shortest chains, and reads no page thrice" (seed: u64) {
+  var rng = random.new(seed)
+  layout = small_layout(rng.between(1, 24), rng.between(1, 5), u8(rng.below(6)), seed)
+  full = full_table(layout)
+  for n in 1..=8 {
+    // A few slots are freed, and some of those are given a duplicate.
+    var table = copy full
+    for _ in 0..rng.below(4) {
+      from = rng.between(1, layout.bucket_pages())
+      record = rng.choice(table.pages[from]) else continue
+      to = layout.other_home(record.barcode, from)
+      if table.pages[to].is_empty() or table.pages[to].has(record) { continue }
+      _ = table.pages[to].remove(rng.below(table.pages[to].size))
+      if rng.below(2) == 0 { table.pages[to].push(record) }
+    }
+
+    new = item(-n)
+    (first, second) = layout.homes(new.barcode)
+    expected = if fewest_moves(table, new) is some(moves) {
+      first_chain(table, new, first, moves) else first_chain(table, new, second, moves)
+    } else {
+      none
+    }
+
+    expect chain(table, new) == expected
+    expect most_reads_of_a_page(table, new) <= 2
+  }
+}
