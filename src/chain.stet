@@ -1,6 +1,7 @@
 // Searches breadth first for the shortest chain of moves that makes room for a new record.
 part proofs/routes, proofs/shortest
 
+import xxh
 import ./layout { Layout, reserve }
 import ./model {
   after_step, avoids_reserve, fits_within, has_chain, is_new, is_safe_plan, is_shortest, is_sound,
@@ -12,6 +13,16 @@ import ./record { Barcode, Record }
 
 // A record that would move to page `number`, and the steps that would follow once it's there.
 data Arrival { number: Size, record: Record, then: List<Step> }
+
+// A later arrival at a full page only has room if the page has a copy of its record. The
+// fingerprints of the page's barcodes rule that out without reading it again, in a tenth of its
+// size.
+data FullPage { fingerprints: List<u64> }
+
+fn fingerprint(layout: Layout, barcode: Barcode) -> u64 { xxh.xxh64(barcode, layout.seed) }
+
+// `next` has the first arrival at each full page whose records haven't been pushed out yet.
+data Search { full: Map<Size, FullPage> = Map(), next: List<Arrival> = [] }
 
 // Returns the steps in the order that they're written, which is last move first. Each step erases
 // the record that the step before it copied, and the final one adds `record`. Returns none if no
@@ -34,151 +45,59 @@ pub fn find_chain(layout: Layout, record: Record) -> List<Step>? {
   }
 
   (first, second) = layout.homes(record.barcode)
-  var level: List<Arrival> = [
+  starts = [
     Arrival { number: first, record, then: [] },
     Arrival { number: second, record, then: [] },
   ]
-  var explored = Set<Size>(), moves = 0
+  var search = Search {}
+  if search.first_opening(layout, starts) is some(steps) { return steps }
 
-  loop {
-    invariant 0 <= moves <= layout.max_moves and has_depth(level, moves)
-    invariant every table: List<Page> {
-      if was_read_from(table) {
-        is_frontier(layout, table, level, explored, record, moves)
-          and not has_chain(layout, table, record, moves - 1)
-      }
-    }
-
-    invariant every table: List<Page> {
-      if was_read_from(table) and is_new(layout, table, record) {
-        are_routes(layout, table, level, explored, record)
-      }
-    }
-
-    if first_opening(layout, level) is some(steps) {
-      prove every table: List<Page> {
-        if was_read_from(table) and is_new(layout, table, record) {
-          is_safe_plan(layout, table, steps, record.barcode, record)
-        }
-      } by {
-        prove every arrival in level {
-          if arrival.is_open(layout, table) {
-            is_safe_plan(layout, table, arrival.steps(table), record.barcode, record)
-          }
-        } by {
-          opening_is_safe(layout, table, arrival, explored, record)
-        }
-      }
-
-      return steps
-    }
-
-    if moves == layout.max_moves { return none }
-    spec before = explored
-    next = next_level(layout, level, edit explored)
-    prove every table: List<Page> {
-      if was_read_from(table) {
-        is_frontier(layout, table, next, explored, record, moves + 1)
-      }
-    } by {
-      frontier_advances(layout, table, Turn { level, before, next, after: explored }, record, moves)
-    }
-
-    level = next
-    moves += 1
-  }
-}
-
-// The steps for the first of these arrivals that doesn't have to push another record out.
-fn first_opening(layout: Layout, level: [Arrival]) -> List<Step>? {
-  claim every table: List<Page> {
-    if succeeds and was_read_from(table) {
-      if result is some(steps) {
-        any arrival in level {
-          arrival.is_open(layout, table) and steps == arrival.steps(table)
-        }
-      } else {
-        every arrival in level { not arrival.is_open(layout, table) }
-      }
-    }
-  }
-
-  for arrival in level {
-    page = read_page(arrival.number)
-
-    // A kill left a copy here, so this move is half made, and only its erasure remains.
-    if has_barcode(page, arrival.record.barcode) { return copy arrival.then }
-
-    if page.size < layout.slots {
-      return [Step { number: arrival.number, add: arrival.record }] + arrival.then
+  for _ in 0..Int(layout.max_moves) {
+    level = replace(edit search.next, [])
+    for arrival in level {
+      pushed = arrival.push_out_each(layout, read_page(arrival.number))
+      if search.first_opening(layout, pushed) is some(steps) { return steps }
     }
   }
 
   none
 }
 
-// Every way to push a record out of the full pages that this level has reached. A page is explored
-// only once, which also keeps a chain from crossing itself.
-fn next_level(layout: Layout, level: [Arrival], edit explored: Set<Size>) -> List<Arrival> {
-  claim every table: List<Page> {
-    every new: Record {
-      if succeeds
-          and was_read_from(table)
-          and can_explore(layout, table, level, old explored, new) {
-        are_routes(layout, table, result, explored, new)
-      }
-    }
+// The steps for the first of these arrivals that doesn't have to push another record out.
+fn Search.first_opening(edit self, layout: Layout, arrivals: [Arrival]) -> List<Step>? {
+  for arrival in arrivals {
+    if @opening(layout, arrival) is some(steps) { return steps }
   }
 
-  claim if succeeds {
-    every arrival in level { explored.has(arrival.number) }
+  none
+}
+
+fn Search.opening(edit self, layout: Layout, arrival: Arrival) -> List<Step>? {
+  barcode = arrival.record.barcode
+  if @full.get(arrival.number) is some(known)
+      and not known.fingerprints.has(fingerprint(layout, barcode)) {
+    return none
   }
 
-  claim if succeeds {
-    every depth: u8 {
-      if has_depth(level, depth) { has_depth(result, depth + 1) }
-    }
+  page = read_page(arrival.number)
+
+  // A kill left a copy here, so this move is half made, and only its erasure remains.
+  if has_barcode(page, barcode) { return copy arrival.then }
+
+  if page.size < layout.slots {
+    return [Step { number: arrival.number, add: arrival.record }] + arrival.then
   }
 
-  claim every table: List<Page> {
-    if succeeds and was_read_from(table) {
-      has_exits(layout, table, result, old explored, explored)
+  // Only the first arrival at a page is followed, which also keeps a chain from crossing itself.
+  if not @full.has(arrival.number) {
+    @full[arrival.number] = FullPage {
+      fingerprints: page.map(each => fingerprint(layout, each.barcode)),
     }
+
+    @next.push(arrival)
   }
 
-  var next = List<Arrival>()
-  for arrival in level {
-    invariant every number in old explored { explored.has(number) }
-    invariant every table: List<Page> {
-      every new: Record {
-        if was_read_from(table) and can_explore(layout, table, level, old explored, new) {
-          are_routes(layout, table, next, explored, new)
-        }
-      }
-    }
-
-    if explored.has(arrival.number) { continue }
-    spec earlier = next
-    spec explored_earlier = explored
-    _ = explored.add(arrival.number)
-    page = read_page(arrival.number)
-    pushed = arrival.push_out_each(layout, page)
-    prove every table: List<Page> {
-      every new: Record {
-        if was_read_from(table) and can_explore(layout, table, level, old explored, new) {
-          are_routes(layout, table, earlier + pushed, explored, new)
-        }
-      }
-    } by {
-      exploring_keeps_routes(
-        layout, table, arrival, earlier, pushed, explored_earlier, explored, new,
-      )
-    }
-
-    next.append(pushed)
-  }
-
-  next
+  none
 }
 
 fn Arrival.push_out_each(self, layout: Layout, page: [Record]) -> List<Arrival> {

@@ -44,3 +44,8 @@ join -a 1 records listed | sort -k 2,3 -k 1,1 | awk '
   NF == 3 { print "remove", $1, "from", $2, $3 }' > difference
 join -v 2 records listed | awk '{ print "add", $1, "to", $2, $3 }' >> difference
 cmp difference work
+
+# A wide search covers the whole of a full table before it turns to the reserve.
+"$PROGRAM" wide create --seed 1 --pages 16384 --max-moves 4
+seq -f '%012.0f 7 B' 1 835584 | "$PROGRAM" wide load
+test "$("$PROGRAM" wide put new 1 A --explain)" = 'reserve: add new'
