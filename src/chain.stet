@@ -17,7 +17,7 @@ data Arrival { number: Size, record: Record, then: List<Step> }
 // A later arrival at a full page only has room if the page has a copy of its record. The
 // fingerprints of the page's barcodes rule that out without reading it again, in a tenth of its
 // size.
-data FullPage { fingerprints: List<u64> }
+data FullPage { fingerprints: List<u64>, moves: ProofOnly<Int> }
 
 fn fingerprint(layout: Layout, barcode: Barcode) -> u64 { xxh.xxh64(barcode, layout.seed) }
 
@@ -52,12 +52,53 @@ pub fn find_chain(layout: Layout, record: Record) -> List<Step>? {
   var search = Search {}
   if search.first_opening(layout, starts) is some(steps) { return steps }
 
-  for _ in 0..Int(layout.max_moves) {
-    level = replace(edit search.next, [])
-    for arrival in level {
-      pushed = arrival.push_out_each(layout, read_page(arrival.number))
-      if search.first_opening(layout, pushed) is some(steps) { return steps }
+  for moves in 0..Int(layout.max_moves) {
+    invariant has_depth(search.next, moves)
+    invariant every table: List<Page> {
+      if was_read_from(table) { search.is_on_course(layout, table, record, moves, []) }
     }
+
+    prove every table: List<Page> {
+      if was_read_from(table) { not has_chain(layout, table, record, moves) }
+    } by {
+      no_chain_was_missed(layout, table, search, record, moves)
+    }
+
+    level = replace(edit search.next, [])
+    for done, arrival in level {
+      invariant has_depth(search.next, moves + 1)
+      invariant every table: List<Page> {
+        if was_read_from(table) {
+          search.is_on_course(layout, table, record, moves + 1, level[done..])
+        }
+      }
+
+      pushed = arrival.push_out_each(layout, read_page(arrival.number))
+      prove every table: List<Page> {
+        if was_read_from(table) and is_new(layout, table, record) {
+          search.are_routes(layout, table, pushed, record)
+        }
+      } by {
+        pushing_extends_routes(layout, table, search, arrival, pushed, record)
+      }
+
+      spec before = search
+      if search.first_opening(layout, pushed) is some(steps) { return steps }
+      prove every table: List<Page> {
+        if was_read_from(table) {
+          search.is_on_course(layout, table, record, moves + 1, level[done + 1..])
+        }
+      } by {
+        turn = Turn { before, waiting: level[done..], pushed, after: search }
+        exploring_stays_on_course(layout, table, turn, record, moves + 1)
+      }
+    }
+  }
+
+  prove every table: List<Page> {
+    if was_read_from(table) { not has_chain(layout, table, record, layout.max_moves) }
+  } by {
+    no_chain_was_missed(layout, table, search, record, layout.max_moves)
   }
 
   none
@@ -65,8 +106,57 @@ pub fn find_chain(layout: Layout, record: Record) -> List<Step>? {
 
 // The steps for the first of these arrivals that doesn't have to push another record out.
 fn Search.first_opening(edit self, layout: Layout, arrivals: [Arrival]) -> List<Step>? {
-  for arrival in arrivals {
-    if @opening(layout, arrival) is some(steps) { return steps }
+  claim @has_grown(old self, arrivals)
+  claim every table: List<Page> {
+    if succeeds and was_read_from(table) and (old self).knows(layout, table) {
+      @knows(layout, table)
+        and if result is some(steps) {
+          any arrival in arrivals {
+            arrival.is_open(layout, table) and steps == arrival.steps(table)
+          }
+        } else {
+          every arrival in arrivals { @is_shut(table, arrival.number, arrival.record) }
+        }
+    }
+  }
+
+  claim every table: List<Page> {
+    every new: Record {
+      if succeeds
+          and was_read_from(table)
+          and is_new(layout, table, new)
+          and (old self).knows(layout, table)
+          and (old self).are_routes(layout, table, arrivals, new) {
+        if result is some(steps) { is_safe_plan(layout, table, steps, new.barcode, new) }
+      }
+    }
+  }
+
+  for done, arrival in arrivals {
+    invariant @has_grown(old self, arrivals)
+    invariant every table: List<Page> {
+      if was_read_from(table) and (old self).knows(layout, table) {
+        @knows(layout, table)
+          and every tried in arrivals[..done] { @is_shut(table, tried.number, tried.record) }
+      }
+    }
+
+    if @opening(layout, arrival) is some(steps) {
+      prove every table: List<Page> {
+        every new: Record {
+          if was_read_from(table)
+              and is_new(layout, table, new)
+              and (old self).knows(layout, table)
+              and (old self).are_routes(layout, table, arrivals, new) {
+            is_safe_plan(layout, table, steps, new.barcode, new)
+          }
+        }
+      } by {
+        opening_is_safe(layout, table, old self, arrival, new)
+      }
+
+      return steps
+    }
   }
 
   none
@@ -92,6 +182,7 @@ fn Search.opening(edit self, layout: Layout, arrival: Arrival) -> List<Step>? {
   if not @full.has(arrival.number) {
     @full[arrival.number] = FullPage {
       fingerprints: page.map(each => fingerprint(layout, each.barcode)),
+      moves: proof_only(moves_in(arrival.then)),
     }
 
     @next.push(arrival)

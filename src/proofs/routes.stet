@@ -50,27 +50,41 @@ proof fn route_is_safe(
   }
 }
 
-// Each arrival ends a route through explored pages, and those are all full.
-spec fn are_routes(
-  layout: Layout,
-  table: [Page],
-  level: [Arrival],
-  explored: Set<Size>,
-  new: Record,
-) -> Bool {
-  (every number in explored { page_of(table, number).size >= layout.slots })
-    and every arrival in level { arrival.ends_route(layout, table, explored, new) }
-}
-
-spec fn Arrival.ends_route(
+// Each arrival ends a route through pages that are known to be full.
+spec fn Search.are_routes(
   self,
   layout: Layout,
   table: [Page],
-  explored: Set<Size>,
+  arrivals: [Arrival],
   new: Record,
 ) -> Bool {
-  is_route(layout, table, @number, @record, @then, new)
-    and every step in @then { explored.has(step.number) }
+  every arrival in arrivals { @is_route(layout, table, arrival, new) }
+}
+
+spec fn Search.is_route(
+  self,
+  layout: Layout,
+  table: [Page],
+  arrival: Arrival,
+  new: Record,
+) -> Bool {
+  is_route(layout, table, arrival.number, arrival.record, arrival.then, new)
+    and every step in arrival.then { @full.has(step.number) }
+}
+
+// Each arrival ends a route at a full page that the route hasn't crossed.
+spec fn Search.can_follow(
+  self,
+  layout: Layout,
+  table: [Page],
+  arrivals: [Arrival],
+  new: Record,
+) -> Bool {
+  every arrival in arrivals {
+    @is_route(layout, table, arrival, new)
+      and @full.has(arrival.number)
+      and every step in arrival.then { step.number != arrival.number }
+  }
 }
 
 spec fn Arrival.is_open(self, layout: Layout, table: [Page]) -> Bool {
@@ -86,13 +100,12 @@ spec fn Arrival.steps(self, table: [Page]) -> [Step] {
 proof fn opening_is_safe(
   layout: Layout,
   table: [Page],
+  search: Search,
   arrival: Arrival,
-  explored: Set<Size>,
   new: Record,
 ) {
   require is_new(layout, table, new), arrival.is_open(layout, table)
-  require arrival.ends_route(layout, table, explored, new)
-  require every number in explored { page_of(table, number).size >= layout.slots }
+  require search.knows(layout, table), search.is_route(layout, table, arrival, new)
   claim is_safe_plan(layout, table, arrival.steps(table), new.barcode, new)
 
   absent_everywhere(layout, table, new.barcode)
@@ -116,35 +129,28 @@ spec fn Arrival.pushes_out(self, layout: Layout, page: [Record], pushed: [Arriva
   }
 }
 
-spec fn can_explore(
+proof fn pushing_extends_routes(
   layout: Layout,
   table: [Page],
-  level: [Arrival],
-  explored: Set<Size>,
-  new: Record,
-) -> Bool {
-  is_sound(layout, table)
-    and are_routes(layout, table, level, explored, new)
-    and every arrival in level { not arrival.is_open(layout, table) }
-}
-
-proof fn exploring_keeps_routes(
-  layout: Layout,
-  table: [Page],
+  search: Search,
   arrival: Arrival,
-  earlier: [Arrival],
   pushed: [Arrival],
-  before: Set<Size>,
-  after: Set<Size>,
   new: Record,
 ) {
-  require is_sound(layout, table), are_routes(layout, table, earlier, before, new)
-  require arrival.ends_route(layout, table, before, new), not arrival.is_open(layout, table)
+  require is_sound(layout, table), search.can_follow(layout, table, [arrival], new)
   require arrival.pushes_out(layout, page_of(table, arrival.number), pushed)
-  require not before.has(arrival.number)
-  require every number: Size {
-    after.has(number) == (before.has(number) or number == arrival.number)
-  }
+  claim search.are_routes(layout, table, pushed, new)
+}
 
-  claim are_routes(layout, table, earlier + pushed, after, new)
+proof fn exploring_keeps_routes(layout: Layout, table: [Page], turn: Turn, new: Record) {
+  require turn.after.has_grown(turn.before, turn.pushed), turn.waiting.size > 0
+  require turn.before.are_routes(layout, table, turn.pushed, new)
+  require turn.before.can_follow(layout, table, turn.waiting, new)
+  require turn.before.can_follow(layout, table, turn.before.next, new)
+  claim turn.after.can_follow(layout, table, turn.waiting[1..], new)
+  claim turn.after.can_follow(layout, table, turn.after.next, new)
+
+  prove every number: Size {
+    if turn.before.full.has(number) { turn.after.full.has(number) }
+  }
 }
