@@ -159,7 +159,7 @@ test "list joins the forms in an older table that has lost its header" {
   })
 }
 
-test "damage elsewhere in an older table only stops changes to barcodes with two forms" {
+test "damage elsewhere in an older table only stops a put of a barcode with two forms" {
   older = Memory.older(small_layout(8, 2, 2, 1), "{short} 1 A\n555 9 Z\n")
   unrelated = 16
   expect older.pages[unrelated].is_empty()
@@ -167,10 +167,12 @@ test "damage elsewhere in an older table only stops changes to barcodes with two
   with_older_table(older, () => {
     flip_byte((2 + unrelated) * 4096 + 16)
     form = each(short, long)
-    expect run_command(each("db put {form} 7 B", "db delete {form}"))
+    expect run_command("db put {form} 7 B")
       == CommandResult { exit_code: 4, stderr: "cuckoo: page {unrelated} is damaged\n" }
     expect ok("put 555 2 B") == "" and ok("scan", "555\n{short}\n") == "555 2 B\n{short} 1 A\n"
-    expect ok("delete 555") == "" and read_file_bytes("db/table.draft") is none
+    expect ok("delete 555") == "" and ok("delete {form}") == ""
+    expect run_command("db scan", input: "555\n{short}\n").stdout == "555 ?\n{short} ?\n"
+    expect read_file_bytes("db/table.draft") is none
   })
 }
 
