@@ -8,6 +8,7 @@ import server/scenarios {
 import ./fixtures { Memory, flip_byte, item, small_layout }
 import ./layout { Layout }
 import ./main
+import ./record { Record }
 
 with scenarios
 
@@ -173,6 +174,40 @@ test "damage elsewhere in an older table only stops a put of a barcode with two 
     expect ok("delete 555") == "" and ok("delete {form}") == ""
     expect run_command("db scan", input: "555\n{short}\n").stdout == "555 ?\n{short} ?\n"
     expect read_file_bytes("db/table.draft") is none
+  })
+}
+
+test "a damaged older table loses an item in both its forms, or else isn't changed" (seed: u64) {
+  var rng = random.new(seed)
+  saved = [short, long].filter(_ => rng.below(2) == 0)
+  lines = saved.map(form => "{form} {rng.below(2)} A\n").join("") + "555 9 Z\n"
+  var older = Memory.older(small_layout(3, 3, 2, seed), lines)
+
+  // A kill may have left duplicates.
+  for number, page in copy older.pages {
+    for record in page {
+      if rng.below(3) == 0 {
+        older.pages[older.layout.other_home(record.barcode, number)].push(record)
+      }
+    }
+  }
+
+  forms = [short, long].map(form => Record(form, "1", "A").barcode)
+  with_new_table(() => {
+    for damaged in 0..older.pages.size {
+      is_needed = damaged == 0 or forms.any(form => older.layout.is_home(form, damaged))
+      for asked in [short, long] {
+        write_file("db/table", older.file())
+        flip_byte((2 + damaged) * 4096 + 16)
+        exit_code = run_command("db delete {asked}").exit_code
+        flip_byte((2 + damaged) * 4096 + 16)
+        if is_needed or saved.size == 2 {
+          expect exit_code == 4 and read_file_bytes("db/table") == older.file()
+        } else {
+          expect exit_code == Int(saved.is_empty()) and ok("list") == "555 9 Z\n"
+        }
+      }
+    }
   })
 }
 
