@@ -67,8 +67,10 @@
   its items as they will be then, so a dropped place isn't on a reset's work list.
 - A conversion names each place that it drops before it takes effect. If standard error can't be
   written, it changes nothing, and its command exits with 101.
-- A damaged older table can't be converted, so a `put` or `delete` of a barcode with two forms fails
-  with 4, wherever the damage is. Other barcodes are changed in place, and leave it unconverted.
+- A damaged older table can't be converted, so a `put` of a barcode with two forms fails with 4,
+  wherever the damage is. A `delete` of one, by either form, only fails so if the reserve or a page of
+  either form is damaged, or both forms are saved. Other changes by `put` and `delete` are made in
+  place, and leave the table unconverted.
 - A byte-order mark is dropped from the start of the input. A barcode that still begins with one, as
   where two files were joined, is refused. One that's already in a table is listed, and can be
   deleted.

@@ -184,8 +184,10 @@ was made. Where a draft has to double on the way, they take the first rule as gi
 
 - Two barcodes have the same long form just if they're the same, or one is exactly 12 digits and the
   other is those after a `0`.
-- `put` and `delete` plan their change for the long form. If the barcode has two forms, they only do
-  so in a table that's marked as converted.
+- `put` plans its change for the long form. If the barcode has two forms, it only does so in a table
+  that's marked as converted.
+- `delete` plans for the long form, and in an unconverted table for the short one too, but never for
+  another item. It only goes ahead with a plan that leaves no other form to erase.
 - A `load` never saves a short form, and a reset never looks for one. That they use the right long
   form in its place is only tested.
 

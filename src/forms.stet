@@ -41,6 +41,20 @@ pub fn has_two_forms(barcode: Barcode) -> Bool {
     and long[short_digits + 1..].all(byte => byte == 0)
 }
 
+// The item's form of 12 digits, if it has one.
+pub fn short_form(barcode: Barcode) -> Barcode? {
+  claim every other: Barcode {
+    is_same_item(barcode, other) == (other == long_form(barcode) or result == other)
+  }
+
+  if not has_two_forms(barcode) { return none }
+  long = long_form(barcode)
+  var short = long
+  short[..short_digits].copy_from(long[1..=short_digits])
+  short[short_digits] = 0
+  short
+}
+
 // An older table has one item in both forms, and in different places. It doesn't say which was
 // saved last, so the long form's record is the one that's kept.
 pub data Clash { kept: Record, dropped: Record }

@@ -10,7 +10,8 @@ import ./blocks { block_bytes }
 import ./cuckoo
 import ./draft { Draft, table_name }
 import ./file_model { Saved, is_lookup_read, spare_start }
-import ./forms { Clash, has_two_forms, in_long_form, is_short_form, long_form }
+import ./forms { Clash, has_two_forms, in_long_form, is_short_form, long_form, short_form }
+import ./forms_model { is_same_item }
 import ./layout { Layout }
 import ./model { says }
 import ./notices { UnreportedClash }
@@ -146,6 +147,10 @@ fn Writer.plan_put(self, record: Record) -> List<Step>? {
   with Pages = @table { cuckoo.plan_put(@table.layout, record) }
 }
 
+fn Writer.plan_delete(self, barcode: Barcode) -> List<Step> {
+  with Pages = @table { cuckoo.plan_delete(@table.layout, barcode) }
+}
+
 fn Writer.run(self, steps: [Step]) { without_readers(@table, () => @table.run(steps)) }
 
 // Lookups carry on in the old file meanwhile, since it doesn't change.
@@ -182,7 +187,7 @@ spec fn is_ready_for(layout: Layout, barcode: Barcode) -> Bool {
 }
 
 // Converting reads every page. A barcode with one form can do without it, so that damage to pages
-// that aren't its own doesn't stop a change.
+// that aren't its own doesn't stop a put.
 fn Writer.convert_for(edit self, barcode: Barcode) {
   claim if succeeds { is_ready_for(@table.layout, barcode) }
 
@@ -238,12 +243,37 @@ pub fn load<E>(folder: Path, next: fn() -> Record? fails E) {
 // Returns whether the table had the barcode.
 pub fn delete(folder: Path, barcode: Barcode) -> Bool {
   claim before cuckoo.plan_delete(layout, erased) {
-    erased == long_form(barcode) and is_ready_for(layout, barcode)
+    erased == long_form(barcode) or (layout.has_short_forms and is_same_item(barcode, erased))
+  }
+
+  // It erases each form of the item that the table may have, and does so by a single plan.
+  claim before Writer.run(eraser, steps) {
+    every form: Barcode {
+      if is_same_item(barcode, form) and eraser.table.layout.key(form) == form {
+        any Writer.plan_delete(_, erased) returned plan {
+          erased == form and (plan.is_empty() or plan == steps)
+        }
+      }
+    }
   }
 
   var writer = Writer.open(folder)
-  writer.convert_for(barcode)
-  steps = with Pages = writer.table { cuckoo.plan_delete(writer.table.layout, long_form(barcode)) }
+  obstacle: Damage? = {
+    writer.convert()
+    none
+  } catch Damage(damage) {
+    damage
+  }
+
+  var steps = writer.plan_delete(long_form(barcode))
+  if obstacle is some(damage) and short_form(barcode) is some(short) {
+    short_steps = writer.plan_delete(short)
+
+    // Two forms would take two changes, and a kill between them could bring out an old shelf.
+    if not steps.is_empty() and not short_steps.is_empty() { fail damage }
+    if steps.is_empty() { steps = short_steps }
+  }
+
   writer.run(steps)
   not steps.is_empty()
 }
