@@ -21,8 +21,8 @@ data FullPage { fingerprints: List<u64>, moves: ProofOnly<Int> }
 
 fn fingerprint(layout: Layout, barcode: Barcode) -> u64 { xxh.xxh64(barcode, layout.seed) }
 
-// `next` has the first arrival at each full page whose records haven't been pushed out yet.
-data Search { full: Map<Size, FullPage> = Map(), next: List<Arrival> = [] }
+// `queue` has the first arrival at each full page whose records haven't been pushed out yet.
+data Search { full: Map<Size, FullPage> = Map(), queue: Deque<Arrival> = Deque() }
 
 // Returns the steps in the order that they're written, which is last move first. Each step erases
 // the record that the step before it copied, and the final one adds `record`. Returns none if no
@@ -45,63 +45,68 @@ pub fn find_chain(layout: Layout, record: Record) -> List<Step>? {
   }
 
   (first, second) = layout.homes(record.barcode)
-  starts = [
+  var arrivals: List<Arrival> = [
     Arrival { number: first, record, then: [] },
     Arrival { number: second, record, then: [] },
   ]
-  var search = Search {}
-  if search.first_opening(layout, starts) is some(steps) { return steps }
+  var search = Search {}, moves = 0
 
-  for moves in 0..Int(layout.max_moves) {
-    invariant has_depth(search.next, moves)
+  loop {
+    invariant 0 <= moves <= layout.max_moves
+      and has_depth(arrivals, moves)
+      and search.is_in_order(moves)
     invariant every table: List<Page> {
-      if was_read_from(table) { search.is_on_course(layout, table, record, moves, []) }
+      if was_read_from(table) {
+        search.has_covered(layout, table, record, moves, arrivals)
+          and not has_chain(layout, table, record, moves - 1)
+      }
     }
 
+    invariant every table: List<Page> {
+      if was_read_from(table) and is_new(layout, table, record) {
+        search.are_routes(layout, table, arrivals, record)
+          and search.can_go_on(layout, table, record)
+      }
+    }
+
+    spec before = search
+    if search.first_opening(layout, arrivals) is some(steps) { return steps }
+    spec tried = search
+    prove tried.is_in_order(moves)
     prove every table: List<Page> {
-      if was_read_from(table) { not has_chain(layout, table, record, moves) }
+      if was_read_from(table) {
+        tried.has_covered(layout, table, record, moves, [])
+          and not has_chain(layout, table, record, tried.moves_covered(layout))
+          and if is_new(layout, table, record) { tried.can_go_on(layout, table, record) }
+      }
     } by {
-      no_chain_was_missed(layout, table, search, record, moves)
-    }
-
-    level = replace(edit search.next, [])
-    for done, arrival in level {
-      invariant has_depth(search.next, moves + 1)
-      invariant every table: List<Page> {
-        if was_read_from(table) {
-          search.is_on_course(layout, table, record, moves + 1, level[done..])
-        }
-      }
-
-      pushed = arrival.push_out_each(layout, read_page(arrival.number))
-      prove every table: List<Page> {
-        if was_read_from(table) and is_new(layout, table, record) {
-          search.are_routes(layout, table, pushed, record)
-        }
-      } by {
-        pushing_extends_routes(layout, table, search, arrival, pushed, record)
-      }
-
-      spec before = search
-      if search.first_opening(layout, pushed) is some(steps) { return steps }
-      prove every table: List<Page> {
-        if was_read_from(table) {
-          search.is_on_course(layout, table, record, moves + 1, level[done + 1..])
-        }
-      } by {
-        turn = Turn { before, waiting: level[done..], pushed, after: search }
-        exploring_stays_on_course(layout, table, turn, record, moves + 1)
+      trying_covers_arrivals(layout, table, before, tried, arrivals, record, moves)
+      no_chain_was_missed(layout, table, tried, record, moves)
+      if is_new(layout, table, record) {
+        trying_keeps_routes(layout, table, before, tried, arrivals, record)
       }
     }
-  }
 
-  prove every table: List<Page> {
-    if was_read_from(table) { not has_chain(layout, table, record, layout.max_moves) }
-  } by {
-    no_chain_was_missed(layout, table, search, record, layout.max_moves)
-  }
+    next = search.queue.pop_front() else return none
+    if next.then.size == layout.max_moves { return none }
+    arrivals = next.push_out_each(layout, read_page(next.number))
+    prove every table: List<Page> {
+      if was_read_from(table) {
+        search.has_covered(layout, table, record, next.then.size + 1, arrivals)
+          and if is_new(layout, table, record) {
+            search.are_routes(layout, table, arrivals, record)
+              and search.can_go_on(layout, table, record)
+          }
+      }
+    } by {
+      pushing_covers_a_page(layout, table, tried, search, arrivals, record, moves)
+      if is_new(layout, table, record) {
+        pushing_extends_routes(layout, table, tried, search, arrivals, record)
+      }
+    }
 
-  none
+    moves = next.then.size + 1
+  }
 }
 
 // The steps for the first of these arrivals that doesn't have to push another record out.
@@ -182,10 +187,10 @@ fn Search.opening(edit self, layout: Layout, arrival: Arrival) -> List<Step>? {
   if not @full.has(arrival.number) {
     @full[arrival.number] = FullPage {
       fingerprints: page.map(each => fingerprint(layout, each.barcode)),
-      moves: proof_only(moves_in(arrival.then)),
+      moves: proof_only(arrival.then.size),
     }
 
-    @next.push(arrival)
+    @queue.push_back(arrival)
   }
 
   none

@@ -72,15 +72,9 @@ spec fn Search.is_route(
     and every step in arrival.then { @full.has(step.number) }
 }
 
-// Each arrival ends a route at a full page that the route hasn't crossed.
-spec fn Search.can_follow(
-  self,
-  layout: Layout,
-  table: [Page],
-  arrivals: [Arrival],
-  new: Record,
-) -> Bool {
-  every arrival in arrivals {
+// Each arrival in the queue ends a route at a full page that the route hasn't crossed.
+spec fn Search.can_go_on(self, layout: Layout, table: [Page], new: Record) -> Bool {
+  every arrival in @queue {
     @is_route(layout, table, arrival, new)
       and @full.has(arrival.number)
       and every step in arrival.then { step.number != arrival.number }
@@ -129,28 +123,32 @@ spec fn Arrival.pushes_out(self, layout: Layout, page: [Record], pushed: [Arriva
   }
 }
 
+proof fn trying_keeps_routes(
+  layout: Layout,
+  table: [Page],
+  before: Search,
+  after: Search,
+  arrivals: [Arrival],
+  new: Record,
+) {
+  require after.has_grown(before, arrivals)
+  require before.are_routes(layout, table, arrivals, new), before.can_go_on(layout, table, new)
+  claim after.can_go_on(layout, table, new)
+
+  prove every number: Size {
+    if before.full.has(number) { after.full.has(number) }
+  }
+}
+
 proof fn pushing_extends_routes(
   layout: Layout,
   table: [Page],
-  search: Search,
-  arrival: Arrival,
+  before: Search,
+  after: Search,
   pushed: [Arrival],
   new: Record,
 ) {
-  require is_sound(layout, table), search.can_follow(layout, table, [arrival], new)
-  require arrival.pushes_out(layout, page_of(table, arrival.number), pushed)
-  claim search.are_routes(layout, table, pushed, new)
-}
-
-proof fn exploring_keeps_routes(layout: Layout, table: [Page], turn: Turn, new: Record) {
-  require turn.after.has_grown(turn.before, turn.pushed), turn.waiting.size > 0
-  require turn.before.are_routes(layout, table, turn.pushed, new)
-  require turn.before.can_follow(layout, table, turn.waiting, new)
-  require turn.before.can_follow(layout, table, turn.before.next, new)
-  claim turn.after.can_follow(layout, table, turn.waiting[1..], new)
-  claim turn.after.can_follow(layout, table, turn.after.next, new)
-
-  prove every number: Size {
-    if turn.before.full.has(number) { turn.after.full.has(number) }
-  }
+  require is_sound(layout, table), after.has_pushed_out(layout, table, before, pushed)
+  require before.can_go_on(layout, table, new)
+  claim after.are_routes(layout, table, pushed, new) and after.can_go_on(layout, table, new)
 }

@@ -15,50 +15,77 @@ spec fn Search.is_shut(self, table: [Page], number: Size, record: Record) -> Boo
   @full.has(number) and not page_has(table, number, record.barcode)
 }
 
-// The same, for a page that was reached in at most this many moves.
-spec fn Search.is_shut_within(
+// The record's arrival at this page, in at most `limit` moves, has been found shut. Or else it's
+// among the `pending` ones, which take this many moves.
+spec fn Search.has_seen(
   self,
   table: [Page],
   number: Size,
   record: Record,
+  limit: Int,
   moves: Int,
+  pending: [Arrival],
 ) -> Bool {
-  @is_shut(table, number, record) and @full.get(number) is some(known) and known.moves <= moves
+  (@is_shut(table, number, record) and @full.get(number) is some(known) and known.moves <= limit)
+    or (moves <= limit
+      and any arrival in pending { arrival.number == number and arrival.record == record })
 }
 
-spec fn arrives_at(arrivals: [Arrival], number: Size) -> Bool {
-  any arrival in arrivals { arrival.number == number }
+spec fn Search.is_queued(self, number: Size, moves: Int) -> Bool {
+  any arrival in @queue { arrival.number == number and arrival.then.size == moves }
 }
 
-// Each record of the page has been tried on its other page, as this move of a chain.
-spec fn Search.is_explored(self, layout: Layout, table: [Page], number: Size, move: Int) -> Bool {
-  every record in page_of(table, number) {
-    @is_shut_within(table, layout.other_home(record.barcode, number), record, move)
-  }
-}
-
-// The search has tried each arrival of up to this many moves, except those that would come from the
-// pages that are `waiting`.
+// The search has seen the new record's two arrivals, and each one from a page that has left the
+// queue.
 spec fn Search.has_covered(
   self,
   layout: Layout,
   table: [Page],
   new: Record,
   moves: Int,
-  waiting: [Arrival],
+  pending: [Arrival],
 ) -> Bool {
   (first, second) = layout.homes(new.barcode)
   @knows(layout, table)
-    and @is_shut_within(table, first, new, 0)
-    and @is_shut_within(table, second, new, 0)
+    and @has_seen(table, first, new, 0, moves, pending)
+    and @has_seen(table, second, new, 0, moves, pending)
     and every number, known in @full {
       known.moves <= moves
-        and if known.moves == moves {
-          arrives_at(@next, number)
-        } else {
-          @is_explored(layout, table, number, known.moves + 1)
-            or (known.moves == moves - 1 and arrives_at(waiting, number))
-        }
+        and (@is_queued(number, known.moves)
+          or @is_explored(layout, table, number, known.moves + 1, moves, pending))
+    }
+}
+
+spec fn Search.is_explored(
+  self,
+  layout: Layout,
+  table: [Page],
+  number: Size,
+  limit: Int,
+  moves: Int,
+  pending: [Arrival],
+) -> Bool {
+  every record in page_of(table, number) {
+    @has_seen(table, layout.other_home(record.barcode, number), record, limit, moves, pending)
+  }
+}
+
+// Each arrival is at a bucket page, after this many moves among bucket pages.
+spec fn has_depth(arrivals: [Arrival], moves: Int) -> Bool {
+  every arrival in arrivals { arrival.is_in_buckets() and arrival.then.size == moves }
+}
+
+spec fn Arrival.is_in_buckets(self) -> Bool {
+  @number != reserve and avoids_reserve(@then) and moves_in(@then) == @then.size
+}
+
+// The queue has arrivals of one move fewer than this, and then arrivals of this many.
+spec fn Search.is_in_order(self, moves: Int) -> Bool {
+  (every arrival in @queue {
+    arrival.is_in_buckets() and moves - 1 <= arrival.then.size <= moves
+  })
+    and every j in 0..@queue.size {
+      every i in 0..j { @queue[i].then.size <= @queue[j].then.size }
     }
 }
 
@@ -69,90 +96,94 @@ spec fn Search.has_grown(self, start: Search, arrivals: [Arrival]) -> Bool {
   })
     and (every number, known in @full {
       start.full.has(number)
-        or (arrives_at(@next, number)
-          and any arrival in arrivals { known.moves == moves_in(arrival.then) })
+        or (@is_queued(number, known.moves)
+          and any arrival in arrivals { known.moves == arrival.then.size })
     })
-    and (every arrival in start.next { @next.has(arrival) })
-    and every arrival in @next {
-      start.next.has(arrival)
-        or (arrivals.has(arrival)
-          and @full.has(arrival.number)
-          and not start.full.has(arrival.number))
+    and @queue.size >= start.queue.size
+    and every i, arrival in @queue {
+      if i < start.queue.size {
+        arrival == start.queue[i]
+      } else {
+        arrivals.has(arrival) and @full.has(arrival.number) and not start.full.has(arrival.number)
+      }
     }
 }
 
-// One turn of the search: it pushed out the records of the first page that was waiting.
-spec data Turn { before: Search, waiting: List<Arrival>, pushed: List<Arrival>, after: Search }
-
-// That was this move of a chain, and found no opening.
-spec fn Turn.is_valid(self, layout: Layout, table: [Page], moves: Int) -> Bool {
-  @waiting.size > 0
-    and @waiting[0].pushes_out(layout, page_of(table, @waiting[0].number), @pushed)
-    and has_depth(@pushed, moves)
-    and @after.has_grown(@before, @pushed)
-    and @after.knows(layout, table)
-    and every arrival in @pushed { @after.is_shut(table, arrival.number, arrival.record) }
-}
-
-proof fn exploring_covers_a_page(
+proof fn trying_covers_arrivals(
   layout: Layout,
   table: [Page],
-  turn: Turn,
+  before: Search,
+  after: Search,
+  arrivals: [Arrival],
   new: Record,
   moves: Int,
 ) {
-  require turn.is_valid(layout, table, moves)
-  require turn.before.has_covered(layout, table, new, moves, turn.waiting)
-  claim turn.after.has_covered(layout, table, new, moves, turn.waiting[1..])
+  require before.has_covered(layout, table, new, moves, arrivals), has_depth(arrivals, moves)
+  require after.has_grown(before, arrivals), after.knows(layout, table)
+  require every arrival in arrivals { after.is_shut(table, arrival.number, arrival.record) }
+  claim after.has_covered(layout, table, new, moves, [])
 
-  prove every _, known in turn.after.full { known.moves <= moves }
-  prove turn.after.is_explored(layout, table, turn.waiting[0].number, moves)
-  prove every number, known in turn.before.full {
-    if turn.before.is_explored(layout, table, number, known.moves + 1) {
-      turn.after.is_explored(layout, table, number, known.moves + 1)
+  prove every _, known in after.full { known.moves <= moves }
+  prove every number, known in before.full {
+    if before.is_explored(layout, table, number, known.moves + 1, moves, arrivals) {
+      after.is_explored(layout, table, number, known.moves + 1, moves, [])
     }
   }
 
-  prove every number: Size {
-    if arrives_at(turn.waiting, number) {
-      number == turn.waiting[0].number or arrives_at(turn.waiting[1..], number)
-    }
-  }
-
-  prove every number: Size {
-    if arrives_at(turn.before.next, number) { arrives_at(turn.after.next, number) }
+  prove every i in 0..before.queue.size { after.queue[i] == before.queue[i] }
+  prove every number, known in before.full {
+    if before.is_queued(number, known.moves) { after.is_queued(number, known.moves) }
   }
 }
 
-// The search has missed no chain, and any that it goes on to find will be safe.
-spec fn Search.is_on_course(
+// Since `start`, the first arrival has left the queue, and pushed these out of its page.
+spec fn Search.has_pushed_out(
   self,
   layout: Layout,
   table: [Page],
-  new: Record,
-  moves: Int,
-  waiting: [Arrival],
+  start: Search,
+  pushed: [Arrival],
 ) -> Bool {
-  @has_covered(layout, table, new, moves, waiting)
-    and if is_new(layout, table, new) {
-      @can_follow(layout, table, waiting, new) and @can_follow(layout, table, @next, new)
-    }
+  identical(@full, start.full)
+    and start.queue.size == @queue.size + 1
+    and (every i in 0..@queue.size { @queue[i] == start.queue[i + 1] })
+    and start.queue[0].pushes_out(layout, page_of(table, start.queue[0].number), pushed)
 }
 
-proof fn exploring_stays_on_course(
+proof fn pushing_covers_a_page(
   layout: Layout,
   table: [Page],
-  turn: Turn,
+  before: Search,
+  after: Search,
+  pushed: [Arrival],
   new: Record,
   moves: Int,
 ) {
-  require turn.is_valid(layout, table, moves)
-  require turn.before.is_on_course(layout, table, new, moves, turn.waiting)
-  require if is_new(layout, table, new) { turn.before.are_routes(layout, table, turn.pushed, new) }
-  claim turn.after.is_on_course(layout, table, new, moves, turn.waiting[1..])
+  require before.has_covered(layout, table, new, moves, []), before.is_in_order(moves)
+  require after.has_pushed_out(layout, table, before, pushed)
+  claim after.has_covered(layout, table, new, before.queue[0].then.size + 1, pushed)
 
-  exploring_covers_a_page(layout, table, turn, new, moves)
-  if is_new(layout, table, new) { exploring_keeps_routes(layout, table, turn, new) }
+  next = before.queue[0]
+  prove after.is_explored(
+    layout,
+    table,
+    next.number,
+    next.then.size + 1,
+    next.then.size + 1,
+    pushed,
+  )
+  prove every i in 1..before.queue.size { after.queue[i - 1] == before.queue[i] }
+  prove every number, known in before.full {
+    if before.is_queued(number, known.moves) {
+      after.is_queued(number, known.moves)
+        or (number == next.number and known.moves == next.then.size)
+    }
+  }
+}
+
+// Once no arrival is pending, every chain of up to this many moves has been tried.
+spec fn Search.moves_covered(self, layout: Layout) -> Int {
+  if @queue.size == 0 { layout.max_moves } else { @queue[0].then.size }
 }
 
 proof fn shut_pages_have_no_room(
@@ -160,22 +191,22 @@ proof fn shut_pages_have_no_room(
   table: [Page],
   search: Search,
   new: Record,
-  covered: Int,
+  moves: Int,
   number: Size,
   record: Record,
-  moves: Int,
+  more: Int,
 ) {
-  require search.has_covered(layout, table, new, covered, [])
-  require search.is_shut_within(table, number, record, covered - moves)
-  claim not fits_within(layout, table, record, number, moves)
-  decreases max(moves, 0)
+  require search.has_covered(layout, table, new, moves, []), search.is_in_order(moves)
+  require search.has_seen(table, number, record, search.moves_covered(layout) - more, moves, [])
+  claim not fits_within(layout, table, record, number, more)
+  decreases max(more, 0)
 
-  if moves > 0 {
+  if more > 0 {
     prove every leaving in page_of(table, number) {
-      not fits_within(layout, table, leaving, layout.other_home(leaving.barcode, number), moves - 1)
+      not fits_within(layout, table, leaving, layout.other_home(leaving.barcode, number), more - 1)
     } by {
       other = layout.other_home(leaving.barcode, number)
-      shut_pages_have_no_room(layout, table, search, new, covered, other, leaving, moves - 1)
+      shut_pages_have_no_room(layout, table, search, new, moves, other, leaving, more - 1)
     }
   }
 }
@@ -187,17 +218,28 @@ proof fn no_chain_was_missed(
   new: Record,
   moves: Int,
 ) {
-  require search.has_covered(layout, table, new, moves, [])
-  claim not has_chain(layout, table, new, moves)
+  require search.has_covered(layout, table, new, moves, []), search.is_in_order(moves)
+  claim not has_chain(layout, table, new, search.moves_covered(layout))
 
   (first, second) = layout.homes(new.barcode)
-  shut_pages_have_no_room(layout, table, search, new, moves, first, new, moves)
-  shut_pages_have_no_room(layout, table, search, new, moves, second, new, moves)
-}
-
-// Each arrival is at a bucket page, after this many moves among bucket pages.
-spec fn has_depth(level: [Arrival], depth: Int) -> Bool {
-  every arrival in level {
-    arrival.number != reserve and avoids_reserve(arrival.then) and moves_in(arrival.then) == depth
-  }
+  shut_pages_have_no_room(
+    layout,
+    table,
+    search,
+    new,
+    moves,
+    first,
+    new,
+    search.moves_covered(layout),
+  )
+  shut_pages_have_no_room(
+    layout,
+    table,
+    search,
+    new,
+    moves,
+    second,
+    new,
+    search.moves_covered(layout),
+  )
 }
