@@ -48,6 +48,25 @@ test "a put can explain its page writes" {
   })
 }
 
+test "a wide search finds a chain of four moves, and loads and scans then carry on" {
+  with_table("--pages 8 --slots 2 --reserve 1 --max-moves 4 --seed 450", () => {
+    _ = ok("load", List.filled_by(14, n => "{101 + n} 7 top\n").join(""))
+    expect ok("put 115 8 A --explain")
+      == "page 6: add 114\npage 4: erase 114, add 106\npage 7: erase 106, add 104\n"
+        + "page 1: erase 104, add 107\npage 8: erase 107, add 115\n"
+    expect ok("put 116 8 B --explain") == "reserve: add 116\n"
+
+    expect ok("load", "101 12 top\n102 12 top\n333 12 top") == ""
+    expect run_command("db load", input: "101 13 top\n102 13 top\n333 13")
+      == refusal(2, "line 3: expected a barcode, an aisle and a shelf")
+    stdout = "102 12 top\n000000000001 ?\n000000000002 ?\n333 12 top\n"
+    expect run_command("db scan", input: "102\n000000000001\n000000000002\n333\n")
+      == CommandResult { exit_code: 1, stdout }
+    unmoved = List.filled_by(12, n => "{103 + n} 7 top\n").join("")
+    expect ok("list") == "101 12 top\n102 12 top\n{unmoved}115 8 A\n116 8 B\n333 12 top\n"
+  })
+}
+
 test "a step is explained in long form, even if it moves a short one" {
   step = Step { number: 1, erase: item(725272730706).barcode, add: item(885909950805) }
   expect describe(step) == "page 1: erase 0725272730706, add 0885909950805"
