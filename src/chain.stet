@@ -49,7 +49,8 @@ pub fn find_chain(layout: Layout, record: Record) -> List<Step>? {
     Arrival { number: first, record, then: [] },
     Arrival { number: second, record, then: [] },
   ]
-  var search = Search {}, moves = 0
+  var search = Search {}
+  spec var moves = 0
 
   loop {
     invariant 0 <= moves <= layout.max_moves
@@ -105,7 +106,7 @@ pub fn find_chain(layout: Layout, record: Record) -> List<Step>? {
       }
     }
 
-    moves = next.then.size + 1
+    spec moves = next.then.size + 1
   }
 }
 
