@@ -39,9 +39,10 @@ there or an empty place, 2 for bad input, 3 for a file error, 4 for a damaged ta
 output couldn't be written. Commands may run at the same time, and lookups carry on during a `load`,
 a `reset`, a conversion or growth.
 
-To rescue a damaged table, `list` it and `load` that into a new one. It finds every whole page even if
-blocks of 4,096 bytes are missing from the file, as after `dd bs=4096 conv=noerror`. If the missing
-bytes aren't whole blocks, it finds nothing after them, so copy from a bad disk in blocks of that size.
+To rescue a damaged table, `list` it and `load` that into a new one. It finds every whole page even
+if blocks of 4,096 bytes are missing from the file, as after `dd bs=4096 conv=noerror`. If the
+missing bytes aren't whole blocks, it finds nothing after them, so copy from a bad disk in blocks of
+that size.
 
 A word that begins with a dash may be taken for an option, and `-h` only prints help and exits with
 0. So in a script, write `put -- "$barcode" "$aisle" "$shelf"`, and likewise for `get`, `delete` and
@@ -62,8 +63,14 @@ A table with one slot to a page shows a chain, the reserve and growth:
     page 5: add f
 
 With five million records in the system's cache, a scan took 8 µs, a `load` of them all 33 s, and
-doubling their 512 MB file 2 s. Only `list`, `check` and `reset` hold the records in memory, at about
-170 bytes each. A `reset` holds its plan and its work list too.
+doubling their 512 MB file 2 s. Only `list`, `check` and `reset` hold the records in memory, at
+about 170 bytes each. A `reset` holds its plan and its work list too.
+
+A wide search, from `create --max-moves 3` or more, costs most when the table is nearly full, since
+one `put` may then cover all of it. It reads each page that it reaches at most twice, and keeps
+about 1 KB for each, or more if chains are long. At a limit of 4, a `put` into a full table of 67 MB
+took 0.2 s and 17 MB. A `load` makes many such searches before each doubling, so five million
+records took twice as long as at the default limit of 2, and 73 MB instead of 13.
 
 ## With or without the leading zero
 
@@ -76,8 +83,8 @@ list and `--explain` print the long one, of 13 digits. No other barcodes are joi
 
 **A table from an earlier version has to be converted once.** Its next `put`, `delete`, `load`,
 `reset` or `grow` does that, all or nothing. Until then, `get` and `scan` find a barcode only in the
-form that was saved, and say so on standard error after a miss, as `check` does. A `scan` says it only
-once. To convert it now, load nothing:
+form that was saved, and say so on standard error after a miss, as `check` does. A `scan` says it
+only once. To convert it now, load nothing:
 
     $ ./cuckoo store load < /dev/null
     cuckoo: one item, two places: 0012345678905 7 B wins over 012345678905 1 A
@@ -86,9 +93,9 @@ If an item was saved in both forms with different places, the table doesn't say 
 The long form's is kept, and the other is named as above and dropped, so look at those shelves and
 `put` any that are wrong. `check` and `list` print the same lines beforehand, and change nothing.
 
-Converting five million short forms took 23 s and 13 MB, as loading them did. It needs disk space for
-a second table, and a table with no damage. Earlier versions of the program refuse a converted or a
-new table as damaged, so restart any `scan` that's running one.
+Converting five million short forms took 23 s and 13 MB, as loading them did. It needs disk space
+for a second table, and a table with no damage. Earlier versions of the program refuse a converted
+or a new table as damaged, so restart any `scan` that's running one.
 
 ## Resetting aisles
 
@@ -111,10 +118,12 @@ place and then additions by their new one, with numbered aisles and shelves firs
     add 555 to 3 A
 
 The list is written before the change takes effect, so only hand it out after exit code 0. After a
-kill or a file error, see by `list` whether the reset was made, since a second swap undoes the first.
+kill or a file error, see by `list` whether the reset was made, since a second swap undoes the
+first.
 
-A plan is refused with 2 for a bad or repeated line or a missing `end`, or else with 4 for any damage
-or 3 for a file error, or else with 1 if a line names an empty place or deletes an absent barcode.
+A plan is refused with 2 for a bad or repeated line or a missing `end`, or else with 4 for any
+damage or 3 for a file error, or else with 1 if a line names an empty place or deletes an absent
+barcode.
 
 A plan of 100,000 lines that moved nearly all of a million records took 6 s, about as long as
 loading them, and 340 MB.
@@ -128,6 +137,7 @@ the last one left, so that the spare is blank or the same as its page.
 - src/cuckoo.stet looks barcodes up and plans changes, and src/chain.stet searches for chains.
 - src/table_file.stet writes a plan one protected page at a time, and src/draft.stet builds whole
   new tables. src/store.stet holds the locks.
+- src/input.stet reads the lines of a `load` or a `reset`, and refuses an input file that changes.
 - src/reset_plan.stet reads a reset's plan, and src/work_list.stet works out what it changes.
 - src/forms.stet gives a barcode's long form. A table of version 2 has no short ones, so one item
   still has just two pages. src/draft.stet converts a table of version 1.
@@ -148,8 +158,8 @@ agree. The pages that `create` makes are a sound table, and the plans and growth
   or none if the table has none. That holds even if blocks fail their checksums. It doesn't report
   damage if the file has its header, its size and a whole copy of each page. A whole spare is taken
   to be the right copy of a page that isn't whole or can't be read: NOTES.md says what that allows.
-- Reading a page never fails if the file is long enough for it, and the spare has a whole copy that
-  can be read.
+- A lookup never fails on a page of which the spare has a whole copy, unless the spare can't be read
+  or the file is cut short.
 - A lookup searches for the barcode's long form. In an unconverted table, it searches only for the
   form that was asked for, so there "none" doesn't mean that the item isn't stocked.
 - A header or a page decodes to exactly what was encoded.
@@ -173,7 +183,8 @@ was made. Where a draft has to double on the way, they take the first rule as gi
   other settings are unchanged. Growth never runs out of room for those records, and never carries
   on past a page that it can't read.
 - A copy of a table is exact.
-- Putting a record into a draft leaves it sound, with that record and no change to any other barcode.
+- Putting a record into a draft leaves it sound, with that record and no change to any other
+  barcode.
 - Applying a work list to a draft leaves it sound, with each listed item where the list says and no
   other changed.
 - Converting an older table makes a sound one with the same items, and no short forms. Each item
@@ -196,7 +207,8 @@ was made. Where a draft has to double on the way, they take the first rule as gi
 - The work list has just the changes that the plan calls for, and no item twice. An item follows its
   barcode's line, else its shelf's, else its aisle's, and isn't listed if it stays where it is.
 - No item is removed unless a line deletes it or clears its place.
-- The plan is refused for a typo just if a `move`, `clear` or `delete` names something that's absent.
+- The plan is refused for a typo just if a `move`, `clear` or `delete` names something that's
+  absent.
 - Once it has settled what the last writer left, a reset writes only to drafts, and renames at most
   once. It only renames after the call that writes the applied work list has succeeded, and that
   call ignores no failed write.
@@ -208,6 +220,8 @@ was made. Where a draft has to double on the way, they take the first rule as gi
   write is synced before the next, and before the plan counts as done.
 - A lookup takes a lock before it reads. Outside a draft, a block is only written under the file's
   exclusive lock.
+- The code that `get`, `scan`, `list`, `check` and a preview run under their lock prints nothing.
+- A `load` only replaces the table once its reader of lines has reported the end, with no failure.
 
 ## What's only tested
 
@@ -223,12 +237,20 @@ was made. Where a draft has to double on the way, they take the first rule as gi
   writes a large table in the earlier format.
 - That a lookup holds its lock on the table while it reads, and that the locks are enough to keep
   the table still for a lookup, a plan, growth or a reset.
+- That a reader has let go of its lock before it waits on its output. test/older.py stalls each one.
+- That the reader of lines gets to the real end of its input, and refuses a file that changes.
+  test/input.py changes one under the real program.
+- That `check` reports a page that can't be read, and that the next writer repairs it from the
+  spare.
+- How often a search reads a page, and which of the shortest chains it takes. Its memory was only
+  measured.
 - That a writer leaves alone a table that's moved into place while it runs.
 - How `put` and `load` string plans and growth together, which is compared with a plain map.
 - A reset's reading of its plan and of all the table's records, the lines that a refusal names, and
   the work list's order and text. So it's tests that show that the printed list is the difference
   between the two tables, and that a reset is all or nothing. src/reset.tests has a slow model.
-- `list`, `check`, the command line and what it prints, and that the file's format stays the same.
+- `list` and its rescues, `check`, the command line and what it prints, and that the file's format
+  stays the same.
 
 ## What's checked at run time
 
