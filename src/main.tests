@@ -67,6 +67,23 @@ test "a wide search finds a chain of four moves, and loads and scans then carry 
   })
 }
 
+test "a dock is loaded from an untidy file, grown, scanned and listed" {
+  with_table("--pages 2 --slots 1 --reserve 1 --seed 1", () => {
+    expect ok("load", "\u{feff}222 7 top\r\n\r\n111\t07  top\r\n333 7 B\r\n") == ""
+    expect ok("check")
+      == "records: 3\nduplicates: 0\npages: 2 of 1 slot\nreserve: 1 of 1\nmax moves: 2\n"
+    expect ok("put 036000291452 7 top --explain") == "grew to 4 pages\npage 3: add 0036000291452\n"
+    expect run_command("db reset", input: "clear 7\n")
+      == refusal(2, "the plan has no end, so it may have been cut short")
+    expect ok("get 036000291452") == "036000291452 7 top\n"
+
+    misread = "a barcode must be 1 to 48 bytes of text, with no spaces or control characters"
+    expect run_command("db scan", input: "333\n11 1\n\n444\n111\n")
+      == CommandResult { ..refusal(2, misread), stdout: "333 7 B\n!\n444 ?\n111 07 top\n" }
+    expect ok("list 7 top") == "0036000291452 7 top\n222 7 top\n"
+  })
+}
+
 test "a step is explained in long form, even if it moves a short one" {
   step = Step { number: 1, erase: item(725272730706).barcode, add: item(885909950805) }
   expect describe(step) == "page 1: erase 0725272730706, add 0885909950805"
