@@ -3,6 +3,7 @@ import random
 import system { Disk, OpenFile }
 import server/scenarios { CommandResult, read_file_bytes, run_command, write_file }
 import ./main
+import ./scenes { numbered_records, ok, table_bytes }
 
 with scenarios
 
@@ -27,14 +28,6 @@ fn main_on_bad_disk() -> u8 {
   with Disk = BadDisk {} { main.main() }
 }
 
-fn ok(arguments: Str, input: Str = "") -> Text {
-  outcome = run_command("db {arguments}", input: input)
-  expect (outcome.exit_code, outcome.stderr) == (0, "")
-  copy outcome.stdout
-}
-
-fn table_bytes() -> List<u8> { read_file_bytes("db/table") else panic("there's a table") }
-
 fn spoil(block: Int, mark: Str) {
   var bytes = table_bytes()
   bytes[block * 4096..][..mark.size].copy_from(mark)
@@ -44,16 +37,16 @@ fn spoil(block: Int, mark: Str) {
 const read_error = "cuckoo: \"db/table\": the system reported an error\n"
 
 // The spare holds page 1, which is block 3.
-fn with_stock(scene: fn()) {
+fn with_page_1_in_spare(scene: fn()) {
   scenarios.run(main_on_bad_disk, autostart: false, () => {
-    _ = ok("create --seed 1") + ok("load", List.filled_by(700, n => "{n + 1} 7 B\n").join(""))
+    _ = ok("create --seed 1") + ok("load", numbered_records(700))
     expect ok("put 1 8 C --explain") == "page 1: erase 1, add 1\n"
     scene()
   })
 }
 
 test "the spare stands in for a page that can't be read, until a writer repairs it" {
-  with_stock(() => {
+  with_page_1_in_spare(() => {
     spoil(3, unreadable)
     expect ok("list").lines().size == 700 and ok("get 1") == "1 8 C\n"
     checked = run_command("db check")
@@ -65,7 +58,7 @@ test "the spare stands in for a page that can't be read, until a writer repairs 
 }
 
 test "a page that can't be read and isn't in the spare is a file error" {
-  with_stock(() => {
+  with_page_1_in_spare(() => {
     spoil(4, unreadable)
     listed = run_command("db list")
     expect (listed.exit_code, listed.stdout.lines().size, listed.stderr) == (3, 656, read_error)
@@ -116,7 +109,7 @@ test "to every command, a read error on the spare's page is the same as a bad ch
 }
 
 test "a spare that can't be read isn't cleared, since it may have the only copy of a page" {
-  with_stock(() => {
+  with_page_1_in_spare(() => {
     spoil(1, unreadable)
     before = table_bytes()
     expect run_command("db put 700 9 Y") == CommandResult { exit_code: 3, stderr: read_error }

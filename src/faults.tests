@@ -8,24 +8,9 @@ import server/scenarios {
   run_command, write_file,
 }
 import ./fixtures { flip_byte }
-import ./main
+import ./scenes { ok, table_bytes, with_crowded_table, with_no_table, with_table }
 
 with scenarios
-
-fn ok(arguments: Str, input: Str = "") -> Text {
-  outcome = run_command("db {arguments}", input: input)
-  expect outcome.exit_code == 0
-  copy outcome.stdout
-}
-
-// In this table, d needs a chain of two moves, then e has to wait, and then f makes it grow.
-fn with_crowded_table(scene: fn()) {
-  scenarios.run(main.main, autostart: false, () => {
-    _ = ok("create --pages 4 --slots 1 --reserve 1 --seed 20")
-    _ = ok("load", "a 1 A\nb 2 B\nc 3 C\n")
-    scene()
-  })
-}
 
 test "the crowded table is as these tests need it" {
   with_crowded_table(() => {
@@ -107,7 +92,7 @@ test "a page that the disk can't read never passes for an empty one in a reset" 
 }
 
 test "creating a table is all or nothing" {
-  scenarios.run(main.main, autostart: false, () => {
+  with_no_table(() => {
     check_all_or_nothing("db create --pages 2 --seed 1", reads: ["db check"])
   })
 }
@@ -186,7 +171,7 @@ test "two commands at once act as if one ran after the other" {
 }
 
 test "of two creates at once, one makes the table and the other is refused" {
-  scenarios.run(main.main, autostart: false, () => {
+  with_no_table(() => {
     check_concurrent("db create --pages 2 --seed 1", "db create --pages 4 --seed 2", reads: [
       "db check",
     ])
@@ -246,9 +231,9 @@ test "a writer changes nothing in a folder but the one whose turn it has" {
       io.rename("db", "old")
       io.rename("new", "db")
       _turn = io.lock("db/")
-      before = read_file_bytes("db/table")
+      before = table_bytes()
       _ = tasks.sleep(5s)
-      expect read_file_bytes("db/table") == before and io.list_names("db") == ["table"]
+      expect table_bytes() == before and io.list_names("db") == ["table"]
     },
     (exit_code, _) => {
       // The change went to one table or the other, as if it had come before the move or after it.
@@ -288,16 +273,13 @@ fn is_finished(draft: List<u8>?) -> Bool {
 }
 
 // Runs the scene with a table of 30 records that has just been loaded, so its spare is blank.
-fn with_stock(seed: u64, scene: fn([u8])) {
-  scenarios.run(main.main, autostart: false, () => {
-    _ = ok("create --pages 6 --slots 4 --reserve 8 --seed {seed}")
-    _ = ok("load", List.filled_by(30, n => "item{n.zero_pad(2)} 1 A\n").join(""))
-    scene(read_file_bytes("db/table") else panic("there's a table"))
-  })
+fn with_thirty_items(seed: u64, scene: fn([u8])) {
+  records = List.filled_by(30, n => "item{n.zero_pad(2)} 1 A\n").join("")
+  with_table("--pages 6 --slots 4 --reserve 8 --seed {seed}", records, () => scene(table_bytes()))
 }
 
 // What `list` prints of that table, if only these of its file's blocks are any good.
-fn stock_in(file: [u8], is_good: fn(Int) -> Bool) -> Text {
+fn items_in(file: [u8], is_good: fn(Int) -> Bool) -> Text {
   var lines = ""
   for n in 0..30 {
     barcode = "item{n.zero_pad(2)}"
@@ -312,7 +294,7 @@ test "whatever happens to the file, list prints just the records whose blocks ar
   seed: u64,
 ) {
   var rng = random.new(seed)
-  with_stock(seed, whole => {
+  with_thirty_items(seed, whole => {
     var file = copy whole
     for _ in 0..rng.between(1, 3) {
       (block, other) = (rng.below(whole.size / 4096) * 4096, rng.below(whole.size / 4096) * 4096)
@@ -340,7 +322,7 @@ test "whatever happens to the file, list prints just the records whose blocks ar
     blocks = whole.size / 4096
     has_header = holds(file, 0, whole, 0)
     has_shifted = not has_header or not holds(file, blocks - 1, whole, blocks - 1)
-    expect listed.stdout == stock_in(whole, block => any at in 0..file.size / 4096 {
+    expect listed.stdout == items_in(whole, block => any at in 0..file.size / 4096 {
       holds(file, at, whole, block) and (at == block or at == 1 or has_shifted)
     })
 
@@ -366,9 +348,9 @@ test "whichever blocks are missing, list prints the rest, and the spare only for
     homes = [5, 4, 3, 6, 2]  // Their blocks.
 
     // A put was killed between the spare and its page.
-    before = read_file_bytes("db/table") else panic("there's a table")
+    before = table_bytes()
     _ = ok("put {barcode} 9 Z")
-    after = read_file_bytes("db/table") else panic("there's a table")
+    after = table_bytes()
     whole = after[..2 * 4096] + before[2 * 4096..]
 
     for missing in 1..1 << 7 {
@@ -394,17 +376,17 @@ test "whichever blocks are missing, list prints the rest, and the spare only for
 }
 
 test "a block that the disk can't read costs list only that block's records" {
-  with_stock(1, whole => {
+  with_thirty_items(1, whole => {
     // Each of its calls to the disk fails in turn.
     var outputs = Set<Text>()
     for calls in 0..40 {
       main_host().edit_disk(disk => { disk.failing_calls = [calls] })
       listed = run_command("db list")
       main_host().edit_disk(disk => { disk.failing_calls = [] })
-      expect listed.exit_code == 3 or listed == CommandResult { stdout: stock_in(whole, _ => true) }
+      expect listed.exit_code == 3 or listed == CommandResult { stdout: items_in(whole, _ => true) }
       if listed.exit_code == 3 { _ = outputs.add(listed.stdout) }
     }
 
-    for bad in 0..whole.size / 4096 { expect outputs.has(stock_in(whole, block => block != bad)) }
+    for bad in 0..whole.size / 4096 { expect outputs.has(items_in(whole, block => block != bad)) }
   })
 }

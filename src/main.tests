@@ -5,26 +5,9 @@ import server/scenarios {
   CommandResult, becomes_true, main_host, read_file_bytes, run_command, start_command, write_file,
 }
 import ./fixtures { flip_byte, item }
+import ./scenes { has_draft, numbered_records, ok, refusal, table_bytes, with_table }
 
 with scenarios
-
-// Runs a command that has to succeed, and returns what it printed.
-fn ok(arguments: Str, input: Str = "") -> Text {
-  outcome = run_command("db {arguments}", input: input)
-  expect (outcome.exit_code, outcome.stderr) == (0, "")
-  copy outcome.stdout
-}
-
-fn refusal(exit_code: Int, message: Str) -> CommandResult {
-  CommandResult { exit_code, stderr: "cuckoo: {message}\n" }
-}
-
-fn with_table(options: Str, scene: fn()) {
-  scenarios.run(main, autostart: false, () => {
-    _ = ok("create {options}")
-    scene()
-  })
-}
 
 test "a barcode is saved, moved to another shelf and deleted" {
   with_table("", () => {
@@ -111,7 +94,7 @@ test "each table gets its own seed, unless one is given" {
   (option, is_same) = each(("", false), ("--seed 5", true))
   with_table(option, () => {
     expect run_command("other create {option}").exit_code == 0
-    expect (read_file_bytes("db/table") == read_file_bytes("other/table")) == is_same
+    expect (table_bytes() == read_file_bytes("other/table")) == is_same
   })
 }
 
@@ -141,18 +124,18 @@ test "no writer passes over a damaged page that it needs, or changes the table" 
     _ = ok("put a 1 A") + ok("put b 2 B") + ok("put c 3 C") + ok("put b 4 D")
     (block, name) = each((2, "reserve"), (3, "page 1"))
     flip_byte(block * 4096 + 16)
-    before = read_file_bytes("db/table")
+    before = table_bytes()
     command = each("put a 9 Z", "put new 9 Z", "delete a", "delete c", "load", "grow")
     expect run_command("db {command}") == refusal(4, "{name} is damaged")
-    expect read_file_bytes("db/table") == before and read_file_bytes("db/table.draft") is none
+    expect table_bytes() == before and not has_draft()
   })
 }
 
 // Leaves the table as `put a 9 Z` would, if it were killed between the spare and the page.
 fn kill_put_after_spare() {
-  before = read_file_bytes("db/table") else panic("there's a table")
+  before = table_bytes()
   _ = ok("put a 9 Z")
-  after = read_file_bytes("db/table") else panic("there's a table")
+  after = table_bytes()
   write_file("db/table", after[..2 * 4096] + before[2 * 4096..])
 }
 
@@ -216,7 +199,7 @@ test "growing on a full disk leaves the table as it was, and no draft" {
     _ = ok("put a 1 1")
     main_host().edit_disk(disk => { disk.free_bytes = 20_000 })
     expect run_command("db grow").exit_code == 3
-    expect read_file_bytes("db/table.draft") is none
+    expect not has_draft()
     expect ok("get a") == "a 1 1\n"
   })
 }
@@ -273,7 +256,7 @@ test "list rescues what isn't damaged, and says what is" {
 test "list rescues the records of a file that's cut short, too long or without its header" {
   with_table("--pages 2", () => {
     _ = ok("load", "a 1 A\nb 2 B\n")
-    whole = read_file_bytes("db/table") else panic("there's a table")
+    whole = table_bytes()
     wrong_size = "the table's file has the wrong size"
     (damaged_file, stdout, message) = each(
       (copy whole[..whole.size - 1], "a 1 A\n", wrong_size),
@@ -293,9 +276,9 @@ test "list rescues the records of a file that's cut short, too long or without i
 test "list rescues the pages after a missing block, and other commands refuse the file" {
   (block, records) = each((4, 656), (0, 700), (1, 700))
   with_table("--seed 1", () => {
-    _ = ok("load", List.filled_by(700, n => "{n + 1} 7 B\n").join("")) + ok("put 1 8 C")
+    _ = ok("load", numbered_records(700)) + ok("put 1 8 C")
     stock = Set.of(ok("list").lines().map(line => copy line))
-    whole = read_file_bytes("db/table") else panic("there's a table")
+    whole = table_bytes()
     write_file("db/table", whole[..block * 4096] + whole[(block + 1) * 4096..])
 
     listed = run_command("db list")
@@ -350,7 +333,7 @@ test "lookups carry on during a load, and writers wait for it" {
     _ = ok("put a 1 A")
     loader = start_command("db load")
     loader.type_text("a 2 B\nb 3 C\n")
-    expect becomes_true(1s, () => read_file_bytes("db/table.draft") is not none)
+    expect becomes_true(1s, () => has_draft())
     writer = start_command("db put b 4 D")
     reader = start_command("db get a")
     expect reader.wait_for_exit(1s) == 0 and reader.stdout() == "a 1 A\n"
@@ -369,7 +352,7 @@ test "a load doesn't overwrite a table that has taken its table's place" {
     expect run_command("new create").exit_code == 0
     expect run_command("new put kept 1 A").exit_code == 0
     loader = start_command("db load")
-    expect becomes_true(1s, () => read_file_bytes("db/table.draft") is not none)
+    expect becomes_true(1s, () => has_draft())
     main_host().run_function(() => {
       here = io.Folder.open_to_edit(".")
       here.rename(to, "old")
@@ -379,17 +362,17 @@ test "a load doesn't overwrite a table that has taken its table's place" {
     loader.type_text("a 1 A\nb 2 B\nc 3 C\nd 4 D\n")  // These make the table grow.
     loader.close_input()
     expect loader.wait_for_exit(1s) == exit_code
-    expect ok("list") == "kept 1 A\n" and read_file_bytes("db/table.draft") is none
+    expect ok("list") == "kept 1 A\n" and not has_draft()
   })
 }
 
 test "a load doesn't undo a backup that's copied over its table" {
   with_table("", () => {
     _ = ok("put a 1 A")
-    backup = read_file_bytes("db/table") else panic("there's a table")
+    backup = table_bytes()
     _ = ok("delete a")
     loader = start_command("db load")
-    expect becomes_true(1s, () => read_file_bytes("db/table.draft") is not none)
+    expect becomes_true(1s, () => has_draft())
     main_host().run_function(() => io.open_to_write("db/table").write_at(0, backup))
     loader.close_input()
     expect loader.wait_for_exit(1s) == 3 and ok("list") == "a 1 A\n"
@@ -400,7 +383,7 @@ test "the next writer removes a draft that a kill left" {
   with_table("", () => {
     write_file("db/table.draft", "unfinished")
     _ = ok("put a 1 A")
-    expect read_file_bytes("db/table.draft") is none
+    expect not has_draft()
   })
 }
 
@@ -409,7 +392,7 @@ test "one bad line stops a whole load" {
     expect run_command("db load", input: "a 1 1\n\nb 2\n")
       == refusal(2, "line 3: expected a barcode, an aisle and a shelf")
     expect ok("list") == ""
-    expect read_file_bytes("db/table.draft") is none
+    expect not has_draft()
   })
 }
 

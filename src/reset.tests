@@ -4,34 +4,21 @@ import server/scenarios {
   CommandResult, main_host, read_file_bytes, run_command, start_command, write_file,
 }
 import ./fixtures { flip_byte }
-import ./main
+import ./scenes { has_draft, ok, table_bytes, with_table }
 
 with scenarios
 
-fn ok(arguments: Str, input: Str = "") -> Text {
-  outcome = run_command("db {arguments}", input: input)
-  expect (outcome.exit_code, outcome.stderr) == (0, "")
-  copy outcome.stdout
-}
-
-fn with_records(options: Str, records: Str, scene: fn()) {
-  scenarios.run(main.main, autostart: false, () => {
-    _ = ok("create {options}") + ok("load", records)
-    scene()
-  })
-}
-
 // Expects just these messages, no work list and no change to the files, with or without --preview.
 fn expect_refusal(plan: Str, exit_code: Int, messages: [Text]) {
-  before = read_file_bytes("db/table")
+  before = table_bytes()
   stderr = messages.map(message => "cuckoo: {message}\n").join("")
   expect run_command("db reset --preview", input: plan) == CommandResult { exit_code, stderr }
   expect run_command("db reset", input: plan) == CommandResult { exit_code, stderr }
-  expect read_file_bytes("db/table") == before and read_file_bytes("db/table.draft") is none
+  expect table_bytes() == before and not has_draft()
 }
 
 test "a shop is stocked and rearranged" {
-  with_records("--pages 4 --slots 1 --reserve 1 --seed 20", "", () => {
+  with_table("--pages 4 --slots 1 --reserve 1 --seed 20", () => {
     stocking = "put 777 deli top\nput 666 10 A\nput 333 7 B\nput 222 7 B\n"
       + "put 111 7 A\nput 555 8 C\nput 444 8 A\nput 888 2 A\nend\n"
     expect ok("reset", stocking)
@@ -57,7 +44,7 @@ test "a shop is stocked and rearranged" {
 }
 
 test "a plan of end alone succeeds, and one that's cut short anywhere is refused" {
-  with_records("", "a 1 A\n", () => {
+  with_table("", "a 1 A\n", () => {
     expect ok("reset", "\u{feff}end\r\n") == ""
     expect_refusal("clear 1\n", 2, ["the plan has no end, so it may have been cut short"])
     plan = "clear 1 A\nput b 2 top\nend"
@@ -70,7 +57,7 @@ test "a plan of end alone succeeds, and one that's cut short anywhere is refused
 }
 
 test "a bad line comes before damage, and damage before typos" {
-  with_records("--pages 2", "a 1 A\nb 2 B\n", () => {
+  with_table("--pages 2", "a 1 A\nb 2 B\n", () => {
     plan = "delete c\nmove 2 3\nclear 9\nend\n"
     expect_refusal(plan, 1, ["line 1: c: not found", "line 3: nothing is in aisle 9"])
 
@@ -87,14 +74,14 @@ test "a bad line comes before damage, and damage before typos" {
 }
 
 test "a bad line comes before a missing table" {
-  with_records("", "", () => {
+  with_table("", () => {
     expect run_command("other reset", input: "clear\nend\n").exit_code == 2
     expect run_command("other reset", input: "clear 1\nend\n").exit_code == 3
   })
 }
 
 test "the spare stands in for a damaged page" {
-  with_records("--pages 2", "", () => {
+  with_table("--pages 2", () => {
     _ = ok("put a 1 A")
     flip_byte(3 * 4096 + 16)
     expect ok("reset", "move 1 2\nend\n") == "move a from 1 A to 2 A\n"
@@ -103,34 +90,34 @@ test "the spare stands in for a damaged page" {
 }
 
 test "a preview doesn't even repair a page or remove an old draft" {
-  with_records("--pages 2", "", () => {
+  with_table("--pages 2", () => {
     _ = ok("put a 1 A")
     flip_byte(3 * 4096 + 16)
     write_file("db/table.draft", "unfinished")
-    before = [read_file_bytes("db/table"), read_file_bytes("db/table.draft")]
+    before = (table_bytes(), read_file_bytes("db/table.draft"))
     expect ok("reset --preview", "move 1 2\nend\n") == "move a from 1 A to 2 A\n"
-    expect [read_file_bytes("db/table"), read_file_bytes("db/table.draft")] == before
+    expect (table_bytes(), read_file_bytes("db/table.draft")) == before
   })
 }
 
 test "a full disk refuses a reset before any work is listed" {
-  with_records("", "", () => {
+  with_table("", () => {
     _ = ok("put a 1 A")  // Just after a load, the fake disk has yet to free the old table's space.
     main_host().edit_disk(disk => { disk.free_bytes = 20_000 })
     outcome = run_command("db reset", input: "clear 1\nend\n")
     expect (outcome.exit_code, outcome.stdout) == (3, "")
-    expect ok("list") == "a 1 A\n" and read_file_bytes("db/table.draft") is none
+    expect ok("list") == "a 1 A\n" and not has_draft()
   })
 }
 
 test "nothing changes if the work list can't be written" {
-  with_records("", "a 1 A\n", () => {
+  with_table("", "a 1 A\n", () => {
     resetter = start_command(each("db reset", "db reset --preview"), has_piped_output: true)
     resetter.close_output()
     resetter.type_text("clear 1\nend\n")
     resetter.close_input()
     expect resetter.wait_for_exit(1s) == 101
-    expect ok("list") == "a 1 A\n" and read_file_bytes("db/table.draft") is none
+    expect ok("list") == "a 1 A\n" and not has_draft()
   })
 }
 
@@ -229,7 +216,7 @@ fn as_written(edit rng: random.Rng, words: Words) -> Text {
 
 test "resets agree with a slow model, and each work list is the difference it made" (seed: u64) {
   var rng = random.new(seed), shop = Shop()
-  with_records("--pages 2 --slots {rng.between(1, 2)} --reserve 2 --seed {seed}", "", () => {
+  with_table("--pages 2 --slots {rng.between(1, 2)} --reserve 2 --seed {seed}", () => {
     for _ in 0..8 {
       var plan = random_plan(edit rng)
       if rng.below(4) > 0 { plan.retain(words => not is_typo(words, shop)) }

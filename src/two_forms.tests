@@ -7,36 +7,23 @@ import server/scenarios {
 }
 import ./fixtures { Memory, flip_byte, item, small_layout }
 import ./layout { Layout }
-import ./main
 import ./record { Record }
+import ./scenes { has_draft, ok, refusal, table_bytes, with_table }
 
 with scenarios
 
 const short = "012345678905"
 const long = "0012345678905"
 
-fn ok(arguments: Str, input: Str = "") -> Text {
-  outcome = run_command("db {arguments}", input: input)
-  expect (outcome.exit_code, outcome.stderr) == (0, "")
-  copy outcome.stdout
-}
-
-fn with_new_table(scene: fn()) {
-  scenarios.run(main.main, autostart: false, () => {
-    _ = ok("create")
-    scene()
-  })
-}
-
 fn with_older_table(older: Memory, scene: fn()) {
-  with_new_table(() => {
+  with_table("", () => {
     write_file("db/table", older.file())
     scene()
   })
 }
 
 test "a store is stocked, scanned and reset in both forms" {
-  with_new_table(() => {
+  with_table("", () => {
     _ = ok(
       "load",
       "012345678905 1 A\n4006381333931 12 top\n0036000291452 3 C\n0012345678905 7 B\n"
@@ -69,12 +56,11 @@ test "a store is stocked, scanned and reset in both forms" {
 
 test "get and delete name the form that was asked for, and --explain the long one" {
   (saved, asked) = (each(short, long), each(short, long))
-  with_new_table(() => {
+  with_table("", () => {
     expect ok("put {saved} 1 A --explain").ends_with(": add {long}\n")
     expect ok("put {asked} 7 B --explain").ends_with(": erase {long}, add {long}\n")
     expect ok("get {asked}") == "{asked} 7 B\n" and ok("delete {saved}") == ""
-    expect run_command("db {each("get", "delete")} {asked}")
-      == CommandResult { exit_code: 1, stderr: "cuckoo: {asked}: not found\n" }
+    expect run_command("db {each("get", "delete")} {asked}") == refusal(1, "{asked}: not found")
   })
 }
 
@@ -103,7 +89,7 @@ test "readers change nothing in an older table, and say what its conversion will
     checked = run_command("db check")
     expect (checked.exit_code, checked.stderr) == (0, advice + clash)
     expect checked.stdout.starts_with("records: 4\nduplicates: 0\n")
-    expect read_file_bytes("db/table") == mixed_table().file()
+    expect table_bytes() == mixed_table().file()
   })
 }
 
@@ -147,8 +133,8 @@ test "a load or a reset that's refused leaves an older table as it was" {
   (command, input, exit_code) = each(("load", "a 1 A\nb\n", 2), ("reset", "clear 1\nend", 1))
   with_older_table(mixed_table(), () => {
     expect run_command("db {command}", input: input).exit_code == exit_code
-    expect read_file_bytes("db/table") == mixed_table().file()
-    expect read_file_bytes("db/table.draft") is none
+    expect table_bytes() == mixed_table().file()
+    expect not has_draft()
   })
 }
 
@@ -168,12 +154,11 @@ test "damage elsewhere in an older table only stops a put of a barcode with two 
   with_older_table(older, () => {
     flip_byte((2 + unrelated) * 4096 + 16)
     form = each(short, long)
-    expect run_command("db put {form} 7 B")
-      == CommandResult { exit_code: 4, stderr: "cuckoo: page {unrelated} is damaged\n" }
+    expect run_command("db put {form} 7 B") == refusal(4, "page {unrelated} is damaged")
     expect ok("put 555 2 B") == "" and ok("scan", "555\n{short}\n") == "555 2 B\n{short} 1 A\n"
     expect ok("delete 555") == "" and ok("delete {form}") == ""
     expect run_command("db scan", input: "555\n{short}\n").stdout == "555 ?\n{short} ?\n"
-    expect read_file_bytes("db/table.draft") is none
+    expect not has_draft()
   })
 }
 
@@ -193,7 +178,7 @@ test "a damaged older table loses an item in both its forms, or else isn't chang
   }
 
   forms = [short, long].map(form => Record(form, "1", "A").barcode)
-  with_new_table(() => {
+  with_table("", () => {
     for damaged in 0..older.pages.size {
       is_needed = damaged == 0 or forms.any(form => older.layout.is_home(form, damaged))
       for asked in [short, long] {
@@ -202,7 +187,7 @@ test "a damaged older table loses an item in both its forms, or else isn't chang
         exit_code = run_command("db delete {asked}").exit_code
         flip_byte((2 + damaged) * 4096 + 16)
         if is_needed or saved.size == 2 {
-          expect exit_code == 4 and read_file_bytes("db/table") == older.file()
+          expect exit_code == 4 and table_bytes() == older.file()
         } else {
           expect exit_code == Int(saved.is_empty()) and ok("list") == "555 9 Z\n"
         }
