@@ -3,7 +3,8 @@ import random
 import system { Disk, OpenFile }
 import server/scenarios { CommandResult, read_file_bytes, run_command, write_file }
 import ./main
-import ./scenes { numbered_records, ok, table_bytes }
+import ./fixtures { overwrite_block, page_block, spare_block }
+import ./scenes { numbered_records, ok, spared_block, table_bytes, undo_write_in_place }
 
 with scenarios
 
@@ -30,13 +31,12 @@ fn main_on_bad_disk() -> u8 {
 
 fn spoil(block: Int, mark: Str) {
   var bytes = table_bytes()
-  bytes[block * 4096..][..mark.size].copy_from(mark)
+  overwrite_block(edit bytes, block, mark)
   write_file("db/table", bytes)
 }
 
 const read_error = "cuckoo: \"db/table\": the system reported an error\n"
 
-// The spare holds page 1, which is block 3.
 fn with_page_1_in_spare(scene: fn()) {
   scenarios.run(main_on_bad_disk, autostart: false, () => {
     _ = ok("create --seed 1") + ok("load", numbered_records(700))
@@ -47,7 +47,7 @@ fn with_page_1_in_spare(scene: fn()) {
 
 test "the spare stands in for a page that can't be read, until a writer repairs it" {
   with_page_1_in_spare(() => {
-    spoil(3, unreadable)
+    spoil(page_block(1), unreadable)
     expect ok("list").lines().size == 700 and ok("get 1") == "1 8 C\n"
     checked = run_command("db check")
     expect (checked.exit_code, checked.stderr)
@@ -59,7 +59,7 @@ test "the spare stands in for a page that can't be read, until a writer repairs 
 
 test "a page that can't be read and isn't in the spare is a file error" {
   with_page_1_in_spare(() => {
-    spoil(4, unreadable)
+    spoil(page_block(2), unreadable)
     listed = run_command("db list")
     expect (listed.exit_code, listed.stdout.lines().size, listed.stderr) == (3, 656, read_error)
     expect run_command("db grow") == CommandResult { exit_code: 3, stderr: read_error }
@@ -89,11 +89,8 @@ test "to every command, a read error on the spare's page is the same as a bad ch
       == 0
 
     // The put may have been killed between the spare and the page.
-    var start = table_bytes()
-    block = 2 + Int(start.load_le64(4096 + 8))
-    if rng.below(2) == 0 and start.size == before.size {
-      start[block * 4096..][..4096].copy_from(before[block * 4096..][..4096])
-    }
+    if rng.below(2) == 0 and table_bytes().size == before.size { undo_write_in_place(before) }
+    (start, block) = (table_bytes(), spared_block())
 
     for command in Command.all {
       outcomes = ["bad sector", unreadable].map(mark => {
@@ -110,7 +107,7 @@ test "to every command, a read error on the spare's page is the same as a bad ch
 
 test "a spare that can't be read isn't cleared, since it may have the only copy of a page" {
   with_page_1_in_spare(() => {
-    spoil(1, unreadable)
+    spoil(spare_block, unreadable)
     before = table_bytes()
     expect run_command("db put 700 9 Y") == CommandResult { exit_code: 3, stderr: read_error }
     expect table_bytes() == before and ok("list").lines().size == 700

@@ -7,8 +7,10 @@ import server/scenarios {
   CommandResult, check_all_or_nothing, check_concurrent, main_host, power_loss, read_file_bytes,
   run_command, write_file,
 }
-import ./fixtures { flip_byte }
-import ./scenes { ok, table_bytes, with_crowded_table, with_no_table, with_table }
+import ./fixtures { block_in, block_size, header_block, page_block, reserve_block, spare_block }
+import ./scenes {
+  damage, kill_put_after_spare, ok, table_bytes, with_crowded_table, with_no_table, with_table,
+}
 
 with scenarios
 
@@ -121,15 +123,15 @@ test "after a broken change and any writer, damage is reported and never changes
     settled = run_command("db scan", input: barcodes).stdout
     power_loss()
     for block in 0..7 {
-      flip_byte(block * 4096 + 16)
+      damage(block)
       scan = run_command("db scan", input: barcodes)
       answers = scan.stdout.lines()
       expect answers.size == 4 and (scan.exit_code == 4) == answers.has("!")
       for i, line in settled.lines() { expect answers[i] == line or answers[i] == "!" }
 
-      // Block 1 is the spare, which holds nothing that's needed now.
-      expect run_command("db check").exit_code == if block == 1 { 0 } else { 4 }
-      flip_byte(block * 4096 + 16)
+      // The spare holds nothing that's needed now.
+      expect run_command("db check").exit_code == if block == spare_block { 0 } else { 4 }
+      damage(block)
     }
   })
 }
@@ -284,7 +286,7 @@ fn items_in(file: [u8], is_good: fn(Int) -> Bool) -> Text {
   for n in 0..30 {
     barcode = "item{n.zero_pad(2)}"
     at = file.find_bytes(barcode) else panic("the file has each barcode")
-    if is_good(at / 4096) { lines.add("{barcode} 1 A\n") }
+    if is_good(at / block_size) { lines.add("{barcode} 1 A\n") }
   }
 
   lines
@@ -297,19 +299,22 @@ test "whatever happens to the file, list prints just the records whose blocks ar
   with_thirty_items(seed, whole => {
     var file = copy whole
     for _ in 0..rng.between(1, 3) {
-      (block, other) = (rng.below(whole.size / 4096) * 4096, rng.below(whole.size / 4096) * 4096)
+      (block, other) = (
+        rng.below(whole.size / block_size) * block_size,
+        rng.below(whole.size / block_size) * block_size,
+      )
       match rng.below(9) {
         0 => file.truncate(block)
         1 => file.truncate(rng.below(whole.size))
-        2 => file.grow_by(rng.between(1, 3 * 4096), u8(rng.below(2)))
+        2 => file.grow_by(rng.between(1, 3 * block_size), u8(rng.below(2)))
         3 => if not file.is_empty() { file[rng.below(file.size)] ^= 1 }
-        4 => if block + 4096 <= file.size { file[block..][..4096].fill(0) }
-        5 | 6 => if block + 4096 <= file.size { file.remove_range(block, block + 4096) }
+        4 => if block + block_size <= file.size { file[block..][..block_size].fill(0) }
+        5 | 6 => if block + block_size <= file.size { file.remove_range(block, block + block_size) }
         7 => if block <= file.size {
-          file = file[..block] + whole[other..][..4096] + file[block..]
+          file = file[..block] + whole[other..][..block_size] + file[block..]
         }
-        else => if block + 4096 <= file.size {
-          file[block..][..4096].copy_from(whole[other..][..4096])
+        else => if block + block_size <= file.size {
+          file[block..][..block_size].copy_from(whole[other..][..block_size])
         }
       }
     }
@@ -317,17 +322,17 @@ test "whatever happens to the file, list prints just the records whose blocks ar
     write_file("db/table", file)
     listed = run_command("db list")
 
-    // Block 1 is the spare, which may stand in for any page. If the header and the last page are in
-    // their places, nothing has shifted, and a page that's anywhere else is a stray.
-    blocks = whole.size / 4096
-    has_header = holds(file, 0, whole, 0)
+    // The spare may stand in for any page. If the header and the last page are in their places,
+    // nothing has shifted, and a page that's anywhere else is a stray.
+    blocks = whole.size / block_size
+    has_header = holds(file, header_block, whole, header_block)
     has_shifted = not has_header or not holds(file, blocks - 1, whole, blocks - 1)
-    expect listed.stdout == items_in(whole, block => any at in 0..file.size / 4096 {
-      holds(file, at, whole, block) and (at == block or at == 1 or has_shifted)
+    expect listed.stdout == items_in(whole, block => any at in 0..file.size / block_size {
+      holds(file, at, whole, block) and (at == block or at == spare_block or has_shifted)
     })
 
-    is_harmless = file.size == whole.size and has_header and every block in 2..blocks {
-      holds(file, block, whole, block) or holds(file, 1, whole, block)
+    is_harmless = file.size == whole.size and has_header and every block in reserve_block..blocks {
+      holds(file, block, whole, block) or holds(file, spare_block, whole, block)
     }
 
     expect listed.exit_code == if is_harmless { 0 } else { 4 }
@@ -336,34 +341,30 @@ test "whatever happens to the file, list prints just the records whose blocks ar
 
 // The file's block `at` is this block of the whole table.
 fn holds(file: [u8], at: Int, whole: [u8], block: Int) -> Bool {
-  file.slice(at * 4096, (at + 1) * 4096) == whole[block * 4096..][..4096]
+  file.slice(at * block_size, (at + 1) * block_size) == block_in(whole, block)
 }
 
 test "whichever blocks are missing, list prints the rest, and the spare only for a missing page" {
   set_time_limit(120s)
-  (barcode, home) = each(("e", 2), ("c", 3), ("d", 6))
+  (barcode, home) = each(("e", reserve_block), ("c", page_block(1)), ("d", page_block(4)))
   with_crowded_table(() => {
     _ = ok("load", "d 4 D\ne 5 E\n")
     lines = ["a 1 A\n", "b 2 B\n", "c 3 C\n", "d 4 D\n", "e 5 E\n"]
-    homes = [5, 4, 3, 6, 2]  // Their blocks.
-
-    // A put was killed between the spare and its page.
-    before = table_bytes()
-    _ = ok("put {barcode} 9 Z")
-    after = table_bytes()
-    whole = after[..2 * 4096] + before[2 * 4096..]
+    homes = [page_block(3), page_block(2), page_block(1), page_block(4), reserve_block]
+    kill_put_after_spare("{barcode} 9 Z")
+    whole = table_bytes()
 
     for missing in 1..1 << 7 {
       is_kept = List.filled_by(7, block => (missing >> block) & 1 == 0)
       var file = List<u8>(), expected = ""
       for block in 0..7 {
-        if is_kept[block] { file.extend(whole[block * 4096..][..4096]) }
+        if is_kept[block] { file.extend(block_in(whole, block)) }
       }
 
       for i, line in lines {
         if is_kept[homes[i]] {
           expected.add(line)
-        } else if homes[i] == home and is_kept[1] {
+        } else if homes[i] == home and is_kept[spare_block] {
           expected.add("{barcode} 9 Z\n")
         }
       }
@@ -387,6 +388,8 @@ test "a block that the disk can't read costs list only that block's records" {
       if listed.exit_code == 3 { _ = outputs.add(listed.stdout) }
     }
 
-    for bad in 0..whole.size / 4096 { expect outputs.has(items_in(whole, block => block != bad)) }
+    for bad in 0..whole.size / block_size {
+      expect outputs.has(items_in(whole, block => block != bad))
+    }
   })
 }

@@ -1,5 +1,4 @@
 // Helpers for the tests of several modules.
-import server/scenarios { read_file_bytes, write_file }
 import ./blocks { block_bytes, encode_header, encode_page }
 import ./cuckoo
 import ./layout { Half, Layout, Slots }
@@ -55,9 +54,16 @@ pub fn Memory.file(self) -> List<u8> {
   file
 }
 
-// Damages the table in the folder db of a simulated machine, or undoes that.
-pub fn flip_byte(at: Int) {
-  var bytes = read_file_bytes("db/table") else panic("there's a table")
-  bytes[at] ^= 1
-  write_file("db/table", bytes)
+// Where things are in a table's file. The tests say so for themselves, and don't ask the code.
+pub const block_size = 4096
+pub const header_block = 0
+pub const spare_block = 1
+pub const reserve_block = 2
+
+pub fn page_block(number: Int) -> Int { reserve_block + number }
+
+pub fn block_in(file: [u8], block: Int) -> [u8] { file[block * block_size..][..block_size] }
+
+pub fn overwrite_block(edit file: [u8], block: Int, bytes: [u8]) {
+  file[block * block_size..][..bytes.size].copy_from(bytes)
 }

@@ -4,8 +4,10 @@ import shlex
 import server/scenarios {
   CommandResult, becomes_true, main_host, read_file_bytes, run_command, start_command, write_file,
 }
-import ./fixtures { flip_byte, item }
-import ./scenes { has_draft, numbered_records, ok, refusal, table_bytes, with_table }
+import ./fixtures { block_size, header_block, item, page_block, reserve_block, spare_block }
+import ./scenes {
+  damage, has_draft, kill_put_after_spare, numbered_records, ok, refusal, table_bytes, with_table,
+}
 
 with scenarios
 
@@ -110,10 +112,10 @@ test "bad words and options are refused" {
 test "damage isn't mistaken for a missing barcode" {
   with_table("--pages 2", () => {
     _ = ok("put a 1 1") + ok("put b 1 1")
-    flip_byte(3 * 4096 + 16)
+    damage(page_block(1))
     expect run_command("db get a") == refusal(4, "page 1 is damaged")
     expect run_command("db put a 2 2") == refusal(4, "page 1 is damaged")
-    flip_byte(20)
+    damage(header_block)
     expect run_command("db get b") == refusal(4, "the header is damaged, or the file isn't a table")
   })
 }
@@ -122,8 +124,8 @@ test "no writer passes over a damaged page that it needs, or changes the table" 
   with_table("--pages 2 --slots 1", () => {
     // The last write is to page 2, so the spare can't repair the others.
     _ = ok("put a 1 A") + ok("put b 2 B") + ok("put c 3 C") + ok("put b 4 D")
-    (block, name) = each((2, "reserve"), (3, "page 1"))
-    flip_byte(block * 4096 + 16)
+    (block, name) = each((reserve_block, "reserve"), (page_block(1), "page 1"))
+    damage(block)
     before = table_bytes()
     command = each("put a 9 Z", "put new 9 Z", "delete a", "delete c", "load", "grow")
     expect run_command("db {command}") == refusal(4, "{name} is damaged")
@@ -131,21 +133,13 @@ test "no writer passes over a damaged page that it needs, or changes the table" 
   })
 }
 
-// Leaves the table as `put a 9 Z` would, if it were killed between the spare and the page.
-fn kill_put_after_spare() {
-  before = table_bytes()
-  _ = ok("put a 9 Z")
-  after = table_bytes()
-  write_file("db/table", after[..2 * 4096] + before[2 * 4096..])
-}
-
 test "damage doesn't bring back a killed put that a later one has overruled" {
   with_table("--pages 2", () => {
     _ = ok("put a 1 A")
-    kill_put_after_spare()
+    kill_put_after_spare("a 9 Z")
     expect ok("get a") == "a 1 A\n"
     _ = ok("put a 1 A")
-    flip_byte(3 * 4096 + 16)
+    damage(page_block(1))
     expect run_command("db get a") == refusal(4, "page 1 is damaged")
     expect run_command("db check").exit_code == 4
   })
@@ -154,7 +148,7 @@ test "damage doesn't bring back a killed put that a later one has overruled" {
 test "check reports a page that the spare stands in for, until a writer repairs it" {
   with_table("--pages 2", () => {
     _ = ok("put a 1 A")
-    flip_byte(3 * 4096 + 16)
+    damage(page_block(1))
     checked = run_command("db check")
     expect (checked.exit_code, checked.stderr)
       == (4, "cuckoo: page 1 is damaged, but the next write will repair it\n")
@@ -168,9 +162,9 @@ test "check reports a page that the spare stands in for, until a writer repairs 
 test "check reports damage that completes a killed put before any writer has settled it" {
   with_table("--pages 2", () => {
     _ = ok("put a 1 A")
-    kill_put_after_spare()
+    kill_put_after_spare("a 9 Z")
     _ = ok("check")
-    flip_byte(3 * 4096 + 16)
+    damage(page_block(1))
     expect ok("get a") == "a 9 Z\n"
     expect run_command("db check").exit_code == 4
   })
@@ -236,7 +230,7 @@ test "damage isn't mistaken for an empty place, and doesn't hide the rest of one
   (place, stdout) = each(("1", "b 1 B\n"), ("1 B", "b 1 B\n"), ("1 A", ""), ("9", ""))
   with_table("--pages 2", () => {
     _ = ok("load", "a 1 A\nb 1 B\n")
-    flip_byte(3 * 4096 + 16)
+    damage(page_block(1))
     expect run_command("db list {place}")
       == CommandResult { ..refusal(4, "page 1 is damaged"), stdout }
   })
@@ -245,7 +239,7 @@ test "damage isn't mistaken for an empty place, and doesn't hide the rest of one
 test "list rescues what isn't damaged, and says what is" {
   with_table("--pages 2", () => {
     _ = ok("put a 1 1") + ok("put b 1 1")
-    flip_byte(3 * 4096 + 16)
+    damage(page_block(1))
     expect run_command("db list")
       == CommandResult { ..refusal(4, "page 1 is damaged"), stdout: "b 1 1\n" }
     expect run_command("db check").exit_code == 4
@@ -274,12 +268,12 @@ test "list rescues the records of a file that's cut short, too long or without i
 }
 
 test "list rescues the pages after a missing block, and other commands refuse the file" {
-  (block, records) = each((4, 656), (0, 700), (1, 700))
+  (block, records) = each((page_block(2), 656), (header_block, 700), (spare_block, 700))
   with_table("--seed 1", () => {
     _ = ok("load", numbered_records(700)) + ok("put 1 8 C")
     stock = Set.of(ok("list").lines().map(line => copy line))
     whole = table_bytes()
-    write_file("db/table", whole[..block * 4096] + whole[(block + 1) * 4096..])
+    write_file("db/table", whole[..block * block_size] + whole[(block + 1) * block_size..])
 
     listed = run_command("db list")
     expect (listed.exit_code, listed.stdout.lines().size) == (4, records)
@@ -300,7 +294,7 @@ test "scan has a line for each barcode, and carries on after a misread or damage
     expect (misread.exit_code, misread.stdout) == (2, "!\na 1 A\n")
 
     _ = ok("put a 3 C")
-    flip_byte(4 * 4096 + 16)
+    damage(page_block(2))
     expect run_command("db scan", input: "b\na\n")
       == CommandResult { ..refusal(4, "page 2 is damaged"), stdout: "!\na 3 C\n" }
   })

@@ -3,8 +3,8 @@ import random
 import server/scenarios {
   CommandResult, main_host, read_file_bytes, run_command, start_command, write_file,
 }
-import ./fixtures { flip_byte }
-import ./scenes { has_draft, ok, table_bytes, with_table }
+import ./fixtures { header_block, page_block, reserve_block }
+import ./scenes { damage, has_draft, ok, table_bytes, with_table }
 
 with scenarios
 
@@ -62,11 +62,11 @@ test "a bad line comes before damage, and damage before typos" {
     expect_refusal(plan, 1, ["line 1: c: not found", "line 3: nothing is in aisle 9"])
 
     (block, message) = each(
-      (0, "the header is damaged, or the file isn't a table"),
-      (2, "reserve is damaged"),
-      (3, "page 1 is damaged"),
+      (header_block, "the header is damaged, or the file isn't a table"),
+      (reserve_block, "reserve is damaged"),
+      (page_block(1), "page 1 is damaged"),
     )
-    flip_byte(block * 4096 + 16)
+    damage(block)
     expect_refusal(plan, 4, [message])
     expect_refusal("end\n", 4, [message])
     expect_refusal("{plan}end\n", 2, ["line 5: nothing may follow end"])
@@ -83,7 +83,7 @@ test "a bad line comes before a missing table" {
 test "the spare stands in for a damaged page" {
   with_table("--pages 2", () => {
     _ = ok("put a 1 A")
-    flip_byte(3 * 4096 + 16)
+    damage(page_block(1))
     expect ok("reset", "move 1 2\nend\n") == "move a from 1 A to 2 A\n"
     expect ok("check").starts_with("records: 1\n") and ok("get a") == "a 2 A\n"
   })
@@ -92,7 +92,7 @@ test "the spare stands in for a damaged page" {
 test "a preview doesn't even repair a page or remove an old draft" {
   with_table("--pages 2", () => {
     _ = ok("put a 1 A")
-    flip_byte(3 * 4096 + 16)
+    damage(page_block(1))
     write_file("db/table.draft", "unfinished")
     before = (table_bytes(), read_file_bytes("db/table.draft"))
     expect ok("reset --preview", "move 1 2\nend\n") == "move a from 1 A to 2 A\n"

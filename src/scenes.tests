@@ -1,6 +1,7 @@
 // Helpers for the tests that run the real main on a simulated machine. The table is in the folder
 // db.
-import server/scenarios { CommandResult, read_file_bytes, run_command }
+import server/scenarios { CommandResult, read_file_bytes, run_command, write_file }
+import ./fixtures { block_in, block_size, overwrite_block, page_block, spare_block }
 import ./main
 
 // Runs a command that has to succeed with nothing on standard error, and returns what it printed.
@@ -38,3 +39,29 @@ pub fn numbered_records(count: Size) -> Text {
 pub fn table_bytes() -> List<u8> { read_file_bytes("db/table") else panic("there's a table") }
 
 pub fn has_draft() -> Bool { read_file_bytes("db/table.draft") is not none }
+
+// Flips one bit of the block, so a second call undoes the first.
+pub fn damage(block: Int) {
+  var file = table_bytes()
+  file[block * block_size + 16] ^= 1
+  write_file("db/table", file)
+}
+
+// The block of the page that the spare has a copy of.
+pub fn spared_block() -> Int {
+  page_block(Int(block_in(table_bytes(), spare_block).load_le64(8)))
+}
+
+// Leaves the table as if the last put had been killed between writing the spare and writing its
+// page. `before` is the table's file from before that put.
+pub fn undo_write_in_place(before: [u8]) {
+  var file = table_bytes()
+  overwrite_block(edit file, spared_block(), block_in(before, spared_block()))
+  write_file("db/table", file)
+}
+
+pub fn kill_put_after_spare(record: Str) {
+  before = table_bytes()
+  _ = ok("put {record}")
+  undo_write_in_place(before)
+}

@@ -1,6 +1,8 @@
 import random
 import system { FakeDisk }
-import ./fixtures { item, small_layout }
+import ./fixtures {
+  block_size, header_block, item, page_block, reserve_block, small_layout, spare_block,
+}
 
 with Fs, Disk, FileInfo, FileControl = FakeDisk.new()
 
@@ -9,21 +11,22 @@ fn blocks_read(n: Int, expected: Record?) -> List<Int> {
   earlier = Disk.read_at.calls.size
   expect get("db", item(n).barcode).found == expected
   reads = Disk.read_at.calls[earlier..]
-  expect reads.all(call => call.args.at % 4096 == 0 and call.result is some(:ok(4096)))
-  reads.map(call => call.args.at / 4096)
+  expect reads.all(call => call.args.at % block_size == 0 and call.result == :ok(block_size))
+  reads.map(call => call.args.at / block_size)
 }
 
 test "a lookup reads the header and three pages of the disk, and the spare for one that's torn" {
   layout = small_layout(50, 1, 2, 0)
   create("db", layout)
   (first, second) = layout.homes(item(1).barcode)
-  expect blocks_read(1, none) == [0, 2 + first, 2 + second, 2]
+  expect blocks_read(1, none)
+    == [header_block, page_block(first), page_block(second), reserve_block]
 
   _ = put("db", item(1))
-  expect blocks_read(1, item(1)) == [0, 2 + first]
+  expect blocks_read(1, item(1)) == [header_block, page_block(first)]
 
-  io.open_to_write("db/table").write_at((2 + first) * 4096, "torn")
-  expect blocks_read(1, item(1)) == [0, 2 + first, 1]
+  io.open_to_write("db/table").write_at(page_block(first) * block_size, "torn")
+  expect blocks_read(1, item(1)) == [header_block, page_block(first), spare_block]
 }
 
 test "check never passes over a read error, even one that the spare makes up for" {

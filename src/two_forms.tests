@@ -5,10 +5,10 @@ import server/scenarios {
   CommandResult, check_all_or_nothing, check_concurrent, power_loss, read_file_bytes, run_command,
   write_file,
 }
-import ./fixtures { Memory, flip_byte, item, small_layout }
+import ./fixtures { Memory, header_block, item, page_block, small_layout }
 import ./layout { Layout }
 import ./record { Record }
-import ./scenes { has_draft, ok, refusal, table_bytes, with_table }
+import ./scenes { damage, has_draft, ok, refusal, table_bytes, with_table }
 
 with scenarios
 
@@ -140,7 +140,7 @@ test "a load or a reset that's refused leaves an older table as it was" {
 
 test "list joins the forms in an older table that has lost its header" {
   with_older_table(mixed_table(), () => {
-    flip_byte(20)
+    damage(header_block)
     listed = run_command("db list")
     expect (listed.exit_code, listed.stdout) == (4, mixed_items)
   })
@@ -152,7 +152,7 @@ test "damage elsewhere in an older table only stops a put of a barcode with two 
   expect older.pages[unrelated].is_empty()
     and not older.layout.is_home(item(555).barcode, unrelated)
   with_older_table(older, () => {
-    flip_byte((2 + unrelated) * 4096 + 16)
+    damage(page_block(unrelated))
     form = each(short, long)
     expect run_command("db put {form} 7 B") == refusal(4, "page {unrelated} is damaged")
     expect ok("put 555 2 B") == "" and ok("scan", "555\n{short}\n") == "555 2 B\n{short} 1 A\n"
@@ -183,9 +183,9 @@ test "a damaged older table loses an item in both its forms, or else isn't chang
       is_needed = damaged == 0 or forms.any(form => older.layout.is_home(form, damaged))
       for asked in [short, long] {
         write_file("db/table", older.file())
-        flip_byte((2 + damaged) * 4096 + 16)
+        damage(page_block(damaged))
         exit_code = run_command("db delete {asked}").exit_code
-        flip_byte((2 + damaged) * 4096 + 16)
+        damage(page_block(damaged))
         if is_needed or saved.size == 2 {
           expect exit_code == 4 and table_bytes() == older.file()
         } else {
