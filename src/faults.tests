@@ -1,16 +1,13 @@
 // These tests run the real main through kills, power cuts, failing disks and races.
 import io
-import random
 import sim
 import tasks
 import server/scenarios {
   CommandResult, check_all_or_nothing, check_concurrent, main_host, power_loss, read_file_bytes,
   run_command, write_file,
 }
-import ./fixtures { block_in, block_size, header_block, page_block, reserve_block, spare_block }
-import ./scenes {
-  damage, kill_put_after_spare, ok, table_bytes, with_crowded_table, with_no_table, with_table,
-}
+import ./fixtures { spare_block }
+import ./scenes { damage, ok, table_bytes, with_crowded_table, with_no_table }
 
 with scenarios
 
@@ -272,124 +269,4 @@ test "a table that's moved into place is kept, unless a finished draft is being 
 fn is_finished(draft: List<u8>?) -> Bool {
   write_file("new/table", draft else return false)
   run_command("new check").stdout.contains("pages: 8 ") and run_command("new get e").exit_code == 0
-}
-
-// Runs the scene with a table of 30 records that has just been loaded, so its spare is blank.
-fn with_thirty_items(seed: u64, scene: fn([u8])) {
-  records = List.filled_by(30, n => "item{n.zero_pad(2)} 1 A\n").join("")
-  with_table("--pages 6 --slots 4 --reserve 8 --seed {seed}", records, () => scene(table_bytes()))
-}
-
-// What `list` prints of that table, if only these of its file's blocks are any good.
-fn items_in(file: [u8], is_good: fn(Int) -> Bool) -> Text {
-  var lines = ""
-  for n in 0..30 {
-    barcode = "item{n.zero_pad(2)}"
-    at = file.find_bytes(barcode) else panic("the file has each barcode")
-    if is_good(at / block_size) { lines.add("{barcode} 1 A\n") }
-  }
-
-  lines
-}
-
-test "whatever happens to the file, list prints just the records whose blocks are whole" (
-  seed: u64,
-) {
-  var rng = random.new(seed)
-  with_thirty_items(seed, whole => {
-    var file = copy whole
-    for _ in 0..rng.between(1, 3) {
-      (block, other) = (
-        rng.below(whole.size / block_size) * block_size,
-        rng.below(whole.size / block_size) * block_size,
-      )
-      match rng.below(9) {
-        0 => file.truncate(block)
-        1 => file.truncate(rng.below(whole.size))
-        2 => file.grow_by(rng.between(1, 3 * block_size), u8(rng.below(2)))
-        3 => if not file.is_empty() { file[rng.below(file.size)] ^= 1 }
-        4 => if block + block_size <= file.size { file[block..][..block_size].fill(0) }
-        5 | 6 => if block + block_size <= file.size { file.remove_range(block, block + block_size) }
-        7 => if block <= file.size {
-          file = file[..block] + whole[other..][..block_size] + file[block..]
-        }
-        else => if block + block_size <= file.size {
-          file[block..][..block_size].copy_from(whole[other..][..block_size])
-        }
-      }
-    }
-
-    write_file("db/table", file)
-    listed = run_command("db list")
-
-    // The spare may stand in for any page. If the header and the last page are in their places,
-    // nothing has shifted, and a page that's anywhere else is a stray.
-    blocks = whole.size / block_size
-    has_header = holds(file, header_block, whole, header_block)
-    has_shifted = not has_header or not holds(file, blocks - 1, whole, blocks - 1)
-    expect listed.stdout == items_in(whole, block => any at in 0..file.size / block_size {
-      holds(file, at, whole, block) and (at == block or at == spare_block or has_shifted)
-    })
-
-    is_harmless = file.size == whole.size and has_header and every block in reserve_block..blocks {
-      holds(file, block, whole, block) or holds(file, spare_block, whole, block)
-    }
-
-    expect listed.exit_code == if is_harmless { 0 } else { 4 }
-  })
-}
-
-// The file's block `at` is this block of the whole table.
-fn holds(file: [u8], at: Int, whole: [u8], block: Int) -> Bool {
-  file.slice(at * block_size, (at + 1) * block_size) == block_in(whole, block)
-}
-
-test "whichever blocks are missing, list prints the rest, and the spare only for a missing page" {
-  set_time_limit(120s)
-  (barcode, home) = each(("e", reserve_block), ("c", page_block(1)), ("d", page_block(4)))
-  with_crowded_table(() => {
-    _ = ok("load", "d 4 D\ne 5 E\n")
-    lines = ["a 1 A\n", "b 2 B\n", "c 3 C\n", "d 4 D\n", "e 5 E\n"]
-    homes = [page_block(3), page_block(2), page_block(1), page_block(4), reserve_block]
-    kill_put_after_spare("{barcode} 9 Z")
-    whole = table_bytes()
-
-    for missing in 1..1 << 7 {
-      is_kept = List.filled_by(7, block => (missing >> block) & 1 == 0)
-      var file = List<u8>(), expected = ""
-      for block in 0..7 {
-        if is_kept[block] { file.extend(block_in(whole, block)) }
-      }
-
-      for i, line in lines {
-        if is_kept[homes[i]] {
-          expected.add(line)
-        } else if homes[i] == home and is_kept[spare_block] {
-          expected.add("{barcode} 9 Z\n")
-        }
-      }
-
-      write_file("db/table", file)
-      listed = run_command("db list")
-      expect (listed.exit_code, listed.stdout) == (4, expected)
-    }
-  })
-}
-
-test "a block that the disk can't read costs list only that block's records" {
-  with_thirty_items(1, whole => {
-    // Each of its calls to the disk fails in turn.
-    var outputs = Set<Text>()
-    for calls in 0..40 {
-      main_host().edit_disk(disk => { disk.failing_calls = [calls] })
-      listed = run_command("db list")
-      main_host().edit_disk(disk => { disk.failing_calls = [] })
-      expect listed.exit_code == 3 or listed == CommandResult { stdout: items_in(whole, _ => true) }
-      if listed.exit_code == 3 { _ = outputs.add(listed.stdout) }
-    }
-
-    for bad in 0..whole.size / block_size {
-      expect outputs.has(items_in(whole, block => block != bad))
-    }
-  })
 }

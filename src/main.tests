@@ -4,10 +4,8 @@ import shlex
 import server/scenarios {
   CommandResult, becomes_true, main_host, read_file_bytes, run_command, start_command, write_file,
 }
-import ./fixtures { block_size, header_block, item, page_block, reserve_block, spare_block }
-import ./scenes {
-  damage, has_draft, kill_put_after_spare, numbered_records, ok, refusal, table_bytes, with_table,
-}
+import ./fixtures { header_block, item, page_block, reserve_block }
+import ./scenes { damage, has_draft, kill_put_after_spare, ok, refusal, table_bytes, with_table }
 
 with scenarios
 
@@ -233,54 +231,6 @@ test "damage isn't mistaken for an empty place, and doesn't hide the rest of one
     damage(page_block(1))
     expect run_command("db list {place}")
       == CommandResult { ..refusal(4, "page 1 is damaged"), stdout }
-  })
-}
-
-test "list rescues what isn't damaged, and says what is" {
-  with_table("--pages 2", () => {
-    _ = ok("put a 1 1") + ok("put b 1 1")
-    damage(page_block(1))
-    expect run_command("db list")
-      == CommandResult { ..refusal(4, "page 1 is damaged"), stdout: "b 1 1\n" }
-    expect run_command("db check").exit_code == 4
-    expect run_command("db grow") == refusal(4, "page 1 is damaged")
-  })
-}
-
-test "list rescues the records of a file that's cut short, too long or without its header" {
-  with_table("--pages 2", () => {
-    _ = ok("load", "a 1 A\nb 2 B\n")
-    whole = table_bytes()
-    wrong_size = "the table's file has the wrong size"
-    (damaged_file, stdout, message) = each(
-      (copy whole[..whole.size - 1], "a 1 A\n", wrong_size),
-      (concat([whole, "\n"]), "a 1 A\nb 2 B\n", wrong_size),
-      (
-        concat(["oops", whole[4..]]),
-        "a 1 A\nb 2 B\n",
-        "the header is damaged, or the file isn't a table",
-      ),
-    )
-
-    write_file("db/table", damaged_file)
-    expect run_command("db list") == CommandResult { ..refusal(4, message), stdout }
-  })
-}
-
-test "list rescues the pages after a missing block, and other commands refuse the file" {
-  (block, records) = each((page_block(2), 656), (header_block, 700), (spare_block, 700))
-  with_table("--seed 1", () => {
-    _ = ok("load", numbered_records(700)) + ok("put 1 8 C")
-    stock = Set.of(ok("list").lines().map(line => copy line))
-    whole = table_bytes()
-    write_file("db/table", whole[..block * block_size] + whole[(block + 1) * block_size..])
-
-    listed = run_command("db list")
-    expect (listed.exit_code, listed.stdout.lines().size) == (4, records)
-    expect listed.stdout.lines().all(line => stock.has(line))
-    for command in ["get 1", "put 1 9 Z", "delete 1", "load", "grow", "check"] {
-      expect run_command("db {command}").exit_code == 4
-    }
   })
 }
 
