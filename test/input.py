@@ -9,12 +9,9 @@ import signal
 import subprocess
 import time
 
-command = [os.environ["PROGRAM"], "db"]
+from program import run, start
+
 changed = 'cuckoo: "standard input": it has changed since it was read\n'
-
-
-def run(*words, **options):
-    return subprocess.run(command + list(words), text=True, capture_output=True, **options)
 
 
 def write(text, mode="w"):
@@ -24,7 +21,7 @@ def write(text, mode="w"):
 
 def start_load():
     with open("items") as items:
-        return subprocess.Popen(command + ["load"], text=True, stdin=items, stderr=subprocess.PIPE)
+        return start("load", stdin=items, stderr=subprocess.PIPE)
 
 
 def has_open(process, path):
@@ -109,5 +106,5 @@ for _ in range(3):
 # A file that stays still is read to its end, even if a load that never began has had it first.
 write(before.rstrip())
 with open("items") as items:
-    assert subprocess.run([command[0], "absent", "load"], stdin=items).returncode == 3
-    assert run("load", stdin=items).returncode == 0 and run("list").stdout == stock(1, 17)
+    assert run("load", folder="absent", stdin=items).code == 3
+    assert run("load", stdin=items).code == 0 and run("list").stdout == stock(1, 17)

@@ -1,29 +1,24 @@
 #!/usr/bin/env python3
 # Kills the built program in the middle of real puts and deletes, on a table that needs chains,
 # while a scanner keeps asking for barcodes that nobody changes.
-import os
 import random
 import subprocess
 import threading
 import time
+from concurrent.futures import ThreadPoolExecutor
 
-command = [os.environ["PROGRAM"], "db"]
+from program import run, start
+
 rng = random.Random(1)
 
 
-def run(*words, text=""):
-    return subprocess.run(
-        command + list(words), input=text, text=True, stdout=subprocess.PIPE, check=True
-    ).stdout
-
-
 def listed():
-    return dict(line.split(" ", 1) for line in run("list").splitlines())
+    return dict(line.split(" ", 1) for line in run("list", check=True).stdout.splitlines())
 
 
 steady = "".join(f"steady{n} A {n}\n" for n in range(30))
-run("create", "--pages", "32", "--slots", "2", "--reserve", "2", "--max-moves", "6", "--seed", "1")
-run("load", text=steady)
+run(*"create --pages 32 --slots 2 --reserve 2 --max-moves 6 --seed 1".split(), check=True)
+run("load", text=steady, check=True)
 
 is_done = threading.Event()
 scans = []
@@ -32,15 +27,13 @@ scans = []
 def scan():
     barcodes = "".join(f"steady{n}\n" for n in range(30))
     while not is_done.is_set():
-        scanner = subprocess.run(command + ["scan"], input=barcodes, text=True, capture_output=True)
-        scans.append(scanner.stdout == steady)
+        scans.append(run("scan", text=barcodes).stdout == steady)
 
 
-scanning = threading.Thread(target=scan)
-scanning.start()
+scanning = ThreadPoolExecutor().submit(scan)
 try:
     started = time.monotonic()
-    run("put", "timed", "A", "0")
+    run("put", "timed", "A", "0", check=True)
     put_seconds = time.monotonic() - started
 
     before = listed()
@@ -54,7 +47,7 @@ try:
             words = ["put", barcode, "B", str(turn)]
             after[barcode] = f"B {turn}"
 
-        writer = subprocess.Popen(command + words, stderr=subprocess.DEVNULL)
+        writer = start(*words, stderr=subprocess.DEVNULL)
         time.sleep(rng.uniform(0, 2 * put_seconds))
         writer.kill()
         code = writer.wait()
@@ -64,6 +57,6 @@ try:
         before = now
 finally:
     is_done.set()
-    scanning.join()
+    scanning.result()  # This fails if a scan ran out of time.
 
 assert scans and all(scans), "a scan missed a record that was only being moved"

@@ -8,15 +8,10 @@ import select
 import struct
 import subprocess
 
-command = [os.environ["PROGRAM"], "db"]
+from program import run, start
+
 half, slots, seed = 512, 51, 1
 mask = 2**64 - 1
-
-
-def run(*words, text="", **options):
-    options = {"stdout": subprocess.PIPE, "stderr": subprocess.PIPE, **options}
-    done = subprocess.run(command + list(words), input=text, text=True, timeout=60, **options)
-    return done.returncode, done.stdout, done.stderr
 
 
 def rotate(x, bits):
@@ -92,14 +87,14 @@ assert run("list") == (0, "".join(longs), clashes)
 
 # No place is dropped unless it can be named.
 with open("/dev/full", "w") as full:
-    assert run("load", stderr=full)[0] == 101
+    assert run("load", stderr=full).code == 101
 with open("db/table", "rb") as file:
     assert file.read() == table and os.listdir("db") == ["table"]
 
 assert run("load") == (0, "", clashes)
 assert run("scan", text=barcodes(shorts + longs)) == (0, "".join(shorts + longs), "")
 assert run("list") == (0, "".join(longs), "")
-assert "pages: 1024 of 51 slots\n" in run("check")[1]
+assert "pages: 1024 of 51 slots\n" in run("check").stdout
 
 
 def restore(contents):
@@ -111,13 +106,13 @@ def restore(contents):
 small = older_table(dropped[:1] + longs[:1])
 restore(small)
 pipes = {name: subprocess.PIPE for name in ["stdin", "stdout", "stderr"]}
-with subprocess.Popen(command + ["scan"], text=True, bufsize=1, **pipes) as scan:
+with start("scan", bufsize=1, **pipes) as scan:
     try:
         for n in range(1, 2001):
             scan.stdin.write(f"{n:012}\n")
             assert select.select([scan.stdout], [], [], 20)[0], f"barcode {n} got no answer"
             assert scan.stdout.readline() == f"{n:012} ?\n"
-        assert run("put", "555", "1", "A")[0] == 0
+        assert run("put", "555", "1", "A").code == 0
     finally:
         scan.kill()
     assert len(scan.stderr.readlines()) == 1
@@ -146,11 +141,11 @@ for (words, text), output in itertools.product(readers, ["stdout", "stderr"]):
     restore(small)
     unread, pipe = full_pipe()
     streams = {"stdout": subprocess.DEVNULL, "stderr": subprocess.DEVNULL, output: pipe}
-    with subprocess.Popen(command + words, text=True, stdin=subprocess.PIPE, **streams) as reader:
+    with start(*words, stdin=subprocess.PIPE, **streams) as reader:
         try:
             reader.communicate(text, timeout=0.3)
         except subprocess.TimeoutExpired:
-            assert run("put", "555", "1", "A")[0] == 0
+            assert run("put", "555", "1", "A").code == 0
         finally:
             reader.kill()
     os.close(unread)

@@ -3,14 +3,10 @@
 import os
 import subprocess
 
-command = [os.environ["PROGRAM"], "db"]
+from program import run, start
+
 count = 20000  # The work list is then far more than a pipe holds.
 plan = "move 7 8\nend\n"
-
-
-def run(*words, text="", **options):
-    options = {"stdout": subprocess.PIPE, "stderr": subprocess.PIPE, **options}
-    return subprocess.run(command + list(words), input=text, text=True, timeout=60, **options)
 
 
 def stock(aisle):
@@ -23,9 +19,7 @@ def is_unchanged():
 
 # Starts a reset, and reads only the first line of its work list.
 def stalled_reset(*options):
-    reset = subprocess.Popen(
-        command + ["reset", *options], text=True, stdin=subprocess.PIPE, stdout=subprocess.PIPE
-    )
+    reset = start("reset", *options, stdin=subprocess.PIPE, stdout=subprocess.PIPE)
     reset.stdin.write(plan)
     reset.stdin.close()
     assert reset.stdout.readline() == "move 00000 from 7 A to 8 A\n"
@@ -36,7 +30,7 @@ run("create", check=True)
 run("load", text=stock(7), check=True)
 
 with open("/dev/full", "w") as full:
-    assert run("reset", text=plan, stdout=full).returncode == 101 and is_unchanged()
+    assert run("reset", text=plan, stdout=full).code == 101 and is_unchanged()
 
 with stalled_reset() as reset:
     reset.stdout.close()
@@ -48,11 +42,11 @@ with stalled_reset() as reset:
 
 # A stalled preview holds up no writer.
 with stalled_reset("--preview"):
-    assert run("put", "00000", "7", "A").returncode == 0 and is_unchanged()
+    assert run("put", "00000", "7", "A").code == 0 and is_unchanged()
 
 # During a stalled reset, scans see the old table, and a writer waits.
 with stalled_reset() as reset:
-    writer = subprocess.Popen(command + ["put", "late", "7", "A"])
+    writer = start("put", "late", "7", "A")
     assert run("scan", text="".join(f"{n:05}\n" for n in range(count))).stdout == stock(7)
     assert writer.poll() is None
     assert len(reset.stdout.readlines()) == count - 1
@@ -62,4 +56,4 @@ with stalled_reset() as reset:
 # A preview refuses a linked table, as every writer does.
 os.rename("db/table", "db/real")
 os.symlink("real", "db/table")
-assert run("reset", text=plan).returncode == run("reset", "--preview", text=plan).returncode == 3
+assert run("reset", text=plan).code == run("reset", "--preview", text=plan).code == 3
