@@ -237,7 +237,8 @@ was made. Where a draft has to double on the way, they take the first rule as gi
   writes a large table in the earlier format.
 - That a lookup holds its lock on the table while it reads, and that the locks are enough to keep
   the table still for a lookup, a plan, growth or a reset.
-- That a reader has let go of its lock before it waits on its output. test/older.py stalls each one.
+- That a reader has let go of its lock before it waits on its output. test/stalled_readers.py stalls
+  each one.
 - That the reader of lines gets to the real end of its input, and refuses a file that changes.
   test/input.py changes one under the real program.
 - That `check` reports a page that can't be read, and that the next writer repairs it from the
