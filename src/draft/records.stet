@@ -1,0 +1,124 @@
+// Looks up, puts and deletes one record in a draft, by the same plans as in the real table.
+part of draft
+
+fn Draft.plan_put(self, record: Record) -> List<Step>? {
+  // If drafts read back, the plan was made from the pages that have been written.
+  claim every read_page(number) returned page {
+    page == page_of(@pages, number) or not drafts_read_back()
+  }
+
+  with Pages = self { cuckoo.plan_put(@table.layout, record) }
+}
+
+// Returns false if there's no room until the table grows.
+fn Draft.try_put(edit self, record: Record) -> Bool {
+  claim never uses files except [Draft.page, Draft.write]
+  claim @table.layout == old @table.layout
+  claim if succeeds and not result { @pages == old @pages }
+  claim if succeeds and drafts_read_back() and (old self).is_sound() and result {
+    is_update(@table.layout, old @pages, @pages, record.barcode, record)
+  }
+
+  claim if succeeds and drafts_read_back() and (old self).is_sound() {
+    waiting = page_of(old @pages, reserve).size
+    if result {
+      page_of(@pages, reserve).size <= waiting + 1
+    } else {
+      waiting == @table.layout.reserve_slots
+    }
+  }
+
+  steps = @plan_put(record) else return false
+  spec start = @pages
+  for done, step in steps {
+    invariant if drafts_read_back() and is_sound(@table.layout, start) {
+      is_sound(@table.layout, @pages)
+        and if done == steps.size and done > 0 {
+          is_update(@table.layout, start, @pages, record.barcode, record)
+        } else {
+          has_same_records(@table.layout, start, @table.layout, @pages)
+            and is_safe_plan(@table.layout, @pages, steps[done..], record.barcode, record)
+        }
+    }
+
+    invariant if drafts_read_back() and is_sound(@table.layout, start) {
+      page_of(@pages, reserve).size
+        <= page_of(start, reserve).size + steps[..done].count(earlier => earlier.number == reserve)
+    }
+
+    @write(step.number, step.applied_to(@page(step.number)))
+  }
+
+  true
+}
+
+// This is only here for `drafts_are_faithful`, which compares a draft's records before and after it
+// grows. A call of `doubled` wouldn't do for that, since it's given the file without `pages`.
+fn Draft.grown(self, folder: io.Folder) -> Draft { Draft.doubled(folder, @table) }
+
+// Drafts have read back, and each that grew has kept its records, as `doubled` proves of one that
+// reads back.
+spec fn drafts_are_faithful() -> Bool {
+  drafts_read_back()
+    and every Draft.grown(draft, _) returned larger {
+      if draft.is_sound() {
+        larger.is_sound() and every record: Record { larger.has(record) == draft.has(record) }
+      }
+    }
+}
+
+pub fn Draft.put(edit self, folder: io.Folder, record: Record) {
+  claim @has_short_forms() == (old self).has_short_forms()
+  claim if succeeds and drafts_are_faithful() and (old self).is_sound() {
+    @is_sound() and every other: Record {
+      @has(other)
+        == if other.barcode == record.barcode { other == record } else { (old self).has(other) }
+    }
+  }
+
+  while not @try_put(record) {
+    invariant if drafts_are_faithful() and (old self).is_sound() {
+      @is_sound() and every other: Record { @has(other) == (old self).has(other) }
+    }
+
+    self = @grown(folder)
+  }
+}
+
+fn Draft.lookup(self, barcode: Barcode) -> Record? {
+  claim every read_page(number) returned page {
+    page == page_of(@pages, number) or not drafts_read_back()
+  }
+
+  with Pages = self { cuckoo.lookup(@table.layout, barcode) }
+}
+
+fn Draft.plan_delete(self, barcode: Barcode) -> List<Step> {
+  claim every read_page(number) returned page {
+    page == page_of(@pages, number) or not drafts_read_back()
+  }
+
+  with Pages = self { cuckoo.plan_delete(@table.layout, barcode) }
+}
+
+fn Draft.delete(edit self, barcode: Barcode) {
+  claim @table.layout == old @table.layout
+  claim if succeeds and drafts_read_back() and (old self).is_sound() {
+    is_update(@table.layout, old @pages, @pages, barcode, none)
+  }
+
+  steps = @plan_delete(barcode)
+  spec start = @pages
+  for done, step in steps {
+    invariant if drafts_read_back() and is_sound(@table.layout, start) {
+      if done == steps.size {
+        is_update(@table.layout, start, @pages, barcode, none)
+      } else {
+        has_same_records(@table.layout, start, @table.layout, @pages)
+          and is_safe_plan(@table.layout, @pages, steps[done..], barcode, none)
+      }
+    }
+
+    @write(step.number, step.applied_to(@page(step.number)))
+  }
+}
