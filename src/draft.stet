@@ -9,7 +9,7 @@ import ./cuckoo
 import ./forms { Clash, in_long_form, is_short_form, long_form }
 import ./layout { Layout, reserve }
 import ./model {
-  has_same_records, is_in_bucket, is_safe_plan, is_sound, is_update, page_of, stores,
+  after_step, has_same_records, is_in_bucket, is_safe_plan, is_sound, is_update, page_of, stores,
 }
 import ./pages { Page, Pages, Step, read_page }
 import ./proofs/growth { are_split, can_add, halves_are_homes, splitting_keeps_records }

@@ -1,6 +1,14 @@
 // Looks up, puts and deletes one record in a draft, by the same plans as in the real table.
 part of draft
 
+fn Draft.lookup(self, barcode: Barcode) -> Record? {
+  claim every read_page(number) returned page {
+    page == page_of(@pages, number) or not drafts_read_back()
+  }
+
+  with Pages = self { cuckoo.lookup(@table.layout, barcode) }
+}
+
 fn Draft.plan_put(self, record: Record) -> List<Step>? {
   // If drafts read back, the plan was made from the pages that have been written.
   claim every read_page(number) returned page {
@@ -29,26 +37,7 @@ fn Draft.try_put(edit self, record: Record) -> Bool {
   }
 
   steps = @plan_put(record) else return false
-  spec start = @pages
-  for done, step in steps {
-    invariant if drafts_read_back() and is_sound(@table.layout, start) {
-      is_sound(@table.layout, @pages)
-        and if done == steps.size and done > 0 {
-          is_update(@table.layout, start, @pages, record.barcode, record)
-        } else {
-          has_same_records(@table.layout, start, @table.layout, @pages)
-            and is_safe_plan(@table.layout, @pages, steps[done..], record.barcode, record)
-        }
-    }
-
-    invariant if drafts_read_back() and is_sound(@table.layout, start) {
-      page_of(@pages, reserve).size
-        <= page_of(start, reserve).size + steps[..done].count(earlier => earlier.number == reserve)
-    }
-
-    @write(step.number, step.applied_to(@page(step.number)))
-  }
-
+  @carry_out(steps, proof_only(record.barcode), proof_only(some(record)))
   true
 }
 
@@ -85,14 +74,6 @@ pub fn Draft.put(edit self, folder: io.Folder, record: Record) {
   }
 }
 
-fn Draft.lookup(self, barcode: Barcode) -> Record? {
-  claim every read_page(number) returned page {
-    page == page_of(@pages, number) or not drafts_read_back()
-  }
-
-  with Pages = self { cuckoo.lookup(@table.layout, barcode) }
-}
-
 fn Draft.plan_delete(self, barcode: Barcode) -> List<Step> {
   claim every read_page(number) returned page {
     page == page_of(@pages, number) or not drafts_read_back()
@@ -108,17 +89,48 @@ fn Draft.delete(edit self, barcode: Barcode) {
   }
 
   steps = @plan_delete(barcode)
+  prove if drafts_read_back() and @is_sound() { @can_take(steps, barcode, none) }
+  @carry_out(steps, proof_only(barcode), proof_only(none))
+}
+
+// Writes the steps of a plan that gives the barcode this entry, which is none for a delete.
+fn Draft.carry_out(
+  edit self,
+  steps: [Step],
+  barcode: ProofOnly<Barcode>,
+  entry: ProofOnly<Record?>,
+) {
+  claim @table.layout == old @table.layout
+  claim if succeeds and drafts_read_back() and (old self).can_take(steps, barcode, entry) {
+    is_update(@table.layout, old @pages, @pages, barcode, entry)
+      and page_of(@pages, reserve).size
+        <= page_of(old @pages, reserve).size + steps.count(step => step.number == reserve)
+  }
+
   spec start = @pages
   for done, step in steps {
-    invariant if drafts_read_back() and is_sound(@table.layout, start) {
-      if done == steps.size {
-        is_update(@table.layout, start, @pages, barcode, none)
-      } else {
-        has_same_records(@table.layout, start, @table.layout, @pages)
-          and is_safe_plan(@table.layout, @pages, steps[done..], barcode, none)
-      }
+    invariant @table.layout == old @table.layout
+    invariant if drafts_read_back() and (old self).can_take(steps, barcode, entry) {
+      @is_sound()
+        and if done == steps.size {
+          is_update(@table.layout, start, @pages, barcode, entry)
+        } else {
+          has_same_records(@table.layout, start, @table.layout, @pages)
+            and is_safe_plan(@table.layout, @pages, steps[done..], barcode, entry)
+        }
     }
 
+    invariant if drafts_read_back() and (old self).can_take(steps, barcode, entry) {
+      page_of(@pages, reserve).size
+        <= page_of(start, reserve).size + steps[..done].count(earlier => earlier.number == reserve)
+    }
+
+    spec before = @pages
     @write(step.number, step.applied_to(@page(step.number)))
+    prove if drafts_read_back() and step.number < before.size { @pages == after_step(before, step) }
   }
+}
+
+spec fn Draft.can_take(self, steps: [Step], barcode: Barcode, entry: Record?) -> Bool {
+  @is_sound() and is_safe_plan(@table.layout, @pages, steps, barcode, entry)
 }
