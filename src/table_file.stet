@@ -2,6 +2,8 @@
 //
 // A page is written to the spare block and synced before it's written in place. So a page that's
 // torn always has a whole copy there, and since there's one spare, pages are written one at a time.
+part table_file/remains, table_file/strict
+
 import io
 import ./blocks { block_bytes, decode_header, decode_page, encode_header, encode_page }
 import ./file_model {
@@ -86,79 +88,8 @@ fn TableFile.original(self, number: Size) -> Page? {
   @copy_at(page_offset(number), number) catch io.Error(_) { none }
 }
 
-// The page that the spare is standing in for, if there is one.
-pub fn TableFile.repairable_page(self) -> Size? {
-  (number, _) = try @page_at(spare_offset)
-  if @original(number) is none { number } else { none }
-}
-
 pub TableFile is Pages {
   fn read(self, number: Size) -> Page { @page(number) }
-}
-
-// A table in which the spare stands in for just one known page, so that it hides no other fault,
-// such as a read error that comes and goes.
-pub data Strict { table: read TableFile, repairable: Size? }
-
-pub Strict is Pages {
-  fn read(self, number: Size) -> Page {
-    offset = if @repairable == number { spare_offset } else { page_offset(number) }
-    @table.copy_at(offset, number) else fail Damage.page(number)
-  }
-}
-
-// What's left of a file that may have lost or gained blocks, or have lost its header and so its
-// layout. Each page still has its own number and checksum. `moved` has the offset of each page
-// that's only whole somewhere other than its own place.
-pub type Remains { table: TableFile, moved: Map<Size, Int> }
-
-pub fn Remains.open(take file: io.File, layout: Layout?) -> Remains {
-  table = TableFile { file, layout: layout else widest }
-
-  // If the last page is in its place, nothing has shifted. A page that's out of its place is then a
-  // stray, and may be an old one.
-  is_aligned = layout is some(known)
-    and table.number_at(page_offset(known.bucket_pages())) == known.bucket_pages()
-  moved = if is_aligned { Map<Size, Int>() } else { table.find_moved() }
-  Remains { table, moved }
-}
-
-// The number of the page that's whole at this offset. A failure is left for `read` to report, as
-// the loss of a page.
-fn TableFile.number_at(self, offset: Int) -> Size? {
-  (number, _) = try (@page_at(offset) catch _ { none })
-  number
-}
-
-// Of a page's copies, it takes the nearest to its own place. So the page comes before its spare.
-fn TableFile.find_moved(self) -> Map<Size, Int> {
-  var offsets = Map<Size, Int>()
-  for offset in 0..@file.size() by block_bytes {
-    number = @number_at(offset) else continue
-    edit nearest = offsets.get_or_insert(number, offset)
-    if (offset - page_offset(number)).abs() <= (nearest - page_offset(number)).abs() {
-      nearest = offset
-    }
-  }
-
-  offsets.retain((number, offset) => offset != page_offset(number))
-  offsets
-}
-
-pub fn Remains.has_shifted(self) -> Bool { @moved.any((_, offset) => offset != spare_offset) }
-
-// The pages that the file is long enough for, and any later ones that it has.
-pub fn Remains.page_numbers(self) -> List<Size> {
-  room = (@table.file.size() - page_offset(0)) / block_bytes
-  count: Size = room.clamp(0, @table.layout.bucket_pages() + 1)
-  List.filled_by(count, number => number) + @moved.keys().filter(number => number >= count)
-}
-
-pub Remains is Pages {
-  fn read(self, number: Size) -> Page {
-    offset = @moved.get(number) else return @table.page(number)
-    @table.copy_at(offset, number) else fail Damage.page(number)
-  }
 }
 
 // Settles the last page write of an earlier run, so that the spare on the disk is blank or the same
