@@ -75,7 +75,7 @@ spec fn drafts_read_back() -> Bool {
   every Draft.page(draft, number) returned page { page == page_of(draft.pages, number) }
 }
 
-fn Draft.page(self, number: Size) -> Page { @table.page(number) }
+fn Draft.page(self, number: Size) -> Page { @table.page_or_spare(number) }
 
 Draft is Pages {
   fn read(self, number: Size) -> Page { @page(number) }

@@ -220,7 +220,7 @@ fn reset(folder: Path, is_preview: Bool) -> u8 {
 fn list(folder: Path, aisle: Text?, shelf: Text?) -> u8 {
   only_aisle = aisle.map(label => parse_aisle(as_typed(label)))
   only_shelf = shelf.map(label => parse_shelf(as_typed(label)))
-  var survey = store.read_all(folder)
+  var survey = store.survey_remains(folder)
   if only_aisle is some(label) { survey.records.retain(found => found.aisle == label) }
   if only_shelf is some(label) { survey.records.retain(found => found.shelf == label) }
   for found in survey.records { Console.print(found.line()) }
@@ -255,7 +255,7 @@ fn run(folder: Path, command: Command) -> u8 {
     :grow => store.grow(folder)
     :list(aisle, shelf) => return list(folder, aisle, shelf)
     :check => {
-      (layout, survey) = store.check(folder)
+      (layout, survey) = store.survey_strictly(folder)
       print_counts(layout, survey)
       if layout.has_short_forms { notices.report_older_table() }
       return report_findings(survey)

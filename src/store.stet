@@ -97,8 +97,11 @@ pub fn get(folder: Path, barcode: Barcode) -> Lookup {
   })
 }
 
-// Finds the records of every whole page, whatever has happened to the rest of the file.
-pub fn read_all(folder: Path) -> Survey {
+// There are three ways to read a whole table, which differ in what they do about damage.
+
+// For `list`. It carries on past any damage, even to the header, and so finds the records of every
+// whole page. A page that the spare stands in for isn't reported.
+pub fn survey_remains(folder: Path) -> Survey {
   without_writers(io.open(table_path(folder)), file => {
     var found = Survey {}
     layout = found.attempt(() => read_header(file))
@@ -110,9 +113,9 @@ pub fn read_all(folder: Path) -> Survey {
   })
 }
 
-// Unlike `read_all`, it stops at a damaged header or a wrong size, and a page counts as damaged
-// even if the spare stands in for it.
-pub fn check(folder: Path) -> (Layout, Survey) {
+// For `check`. It fails at a damaged header or a wrong size, and reports each damaged page, even
+// one that the spare stands in for.
+pub fn survey_strictly(folder: Path) -> (Layout, Survey) {
   without_writers(io.open(table_path(folder)), file => {
     table = TableFile.open(file)
     repairable = table.repairable_page()
@@ -120,6 +123,14 @@ pub fn check(folder: Path) -> (Layout, Survey) {
     if repairable is some(number) { found.damage.push(:repairable_page(number)) }
     (table.layout, found)
   })
+}
+
+// For a reset and its preview. The spare may stand in for a page, but if any other can't be read,
+// it fails with the survey, since that page might hide an item.
+fn survey_or_fail(table: TableFile) -> Survey {
+  found = with Pages = table { survey.survey(table.layout) }
+  if not found.damage.is_empty() or not found.read_errors.is_empty() { fail found }
+  found
 }
 
 // One turn at changing the table. Each method has made its change durable when it returns.
@@ -278,13 +289,6 @@ pub fn delete(folder: Path, barcode: Barcode) -> Bool {
   not steps.is_empty()
 }
 
-// Fails with the survey unless the whole table can be read, since what can't might hide an item.
-fn whole_survey(table: TableFile) -> Survey {
-  found = with Pages = table { survey.survey(table.layout) }
-  if not found.damage.is_empty() or not found.read_errors.is_empty() { fail found }
-  found
-}
-
 // Carries out the plan on a copy of the table, as a load does. The copy only takes the table's
 // place once `announce` has accepted the work list.
 pub fn reset<E>(folder: Path, plan: ResetPlan, announce: fn([Change]) fails E) {
@@ -302,7 +306,7 @@ pub fn reset<E>(folder: Path, plan: ResetPlan, announce: fn([Change]) fails E) {
 
   writer = Writer.open(folder)
   replacing = writer.table.file.stat()
-  changes = work_list(plan, whole_survey(writer.table).records)
+  changes = work_list(plan, survey_or_fail(writer.table).records)
 
   // A `put` line that changes no place may still name a form that an older table doesn't find.
   if changes.is_empty() and not writer.table.layout.has_short_forms { return }
@@ -326,7 +330,7 @@ pub fn preview(folder: Path, plan: ResetPlan) -> List<Change> {
 
   // Opened through its folder, as by a writer, a table that's a link is refused here too.
   file = io.Folder.open_to_read(folder).open(table_name)
-  found = without_writers(file, locked => whole_survey(TableFile.open(locked)))
+  found = without_writers(file, locked => survey_or_fail(TableFile.open(locked)))
   changes = work_list(plan, found.records)
   _ = notices.report_clashes(found.clashes)
   changes

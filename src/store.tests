@@ -34,7 +34,7 @@ test "check never passes over a read error, even one that the spare makes up for
   _ = put("db", item(1))
   earlier = Disk.read_at.calls.size
   Fs.failing_calls = [each(0..20)]
-  (_, found) = check("db") catch _ { return }
+  (_, found) = survey_strictly("db") catch _ { return }
   has_failed = Disk.read_at.calls[earlier..].any(call => call.result is some(:failed(_)))
   expect found.damage.size + found.read_errors.size == Int(has_failed)
 }
@@ -42,17 +42,17 @@ test "check never passes over a read error, even one that the spare makes up for
 test "growth and load keep every record of a full reserve" {
   create("db", Layout { half: 1, slots: 1, reserve_slots: 51, max_moves: 3, seed: 1 })
   for n in 0..53 { _ = put("db", item(n)) }
-  (layout, before) = check("db")
+  (layout, before) = survey_strictly("db")
   expect before.waiting == 51
 
   if each(true, false) {
     grow("db")
-    expect check("db").0 == Layout { ..layout, half: 2 }
+    expect survey_strictly("db").0 == Layout { ..layout, half: 2 }
   } else {
     load("db", () => none)
   }
 
-  expect check("db").1.records == before.records
+  expect survey_strictly("db").1.records == before.records
   for n in 0..53 { expect get("db", item(n).barcode).found == item(n) }
 }
 
@@ -83,7 +83,7 @@ test "a store agrees with a map through puts, deletes, loads, growth and power c
     }
 
     Disk.restart(0)
-    (_, found) = check("db")
+    (_, found) = survey_strictly("db")
     expect found.damage.is_empty() and found.duplicates == 0
     expect found.records == model.values().sorted_by(record => record.barcode[..])
   }

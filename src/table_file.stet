@@ -40,18 +40,20 @@ pub fn TableFile.begin(take file: io.File, layout: Layout) -> TableFile {
   TableFile { file, layout }
 }
 
-fn TableFile.page_at(self, offset: Int) -> (Size, Page)? {
+// Whichever page is whole at this offset, with its number. A read error makes it fail.
+fn TableFile.read_any_page(self, offset: Int) -> (Size, Page)? {
   block = @file.read_exact(offset, block_bytes) else fail Damage.size
   decode_page(@layout, block)
 }
 
-// The copy of page `number` at this offset, if there's a whole one.
-fn TableFile.copy_at(self, offset: Int, number: Size) -> Page? {
-  (found, page) = try @page_at(offset)
+// The copy of page `number` at this offset, if there's a whole one. A read error makes it fail.
+fn TableFile.read_page_at(self, offset: Int, number: Size) -> Page? {
+  (found, page) = try @read_any_page(offset)
   if found == number { page } else { none }
 }
 
-pub fn TableFile.page(self, number: Size) -> Page {
+// The page in its own place, or the spare's copy if that's damaged or can't be read.
+pub fn TableFile.page_or_spare(self, number: Size) -> Page {
   claim every contents: List<u8> {
     if succeeds and io.holds(@file.name, contents) {
       if io.File.read_exact failed _ {
@@ -76,29 +78,29 @@ pub fn TableFile.page(self, number: Size) -> Page {
   }
 
   // A half-written sector may give a read error instead of a bad checksum.
-  in_place = @copy_at(page_offset(number), number) catch io.Error(error) {
-    return @copy_at(spare_offset, number) else fail error
+  in_place = @read_page_at(page_offset(number), number) catch io.Error(error) {
+    return @read_page_at(spare_offset, number) else fail error
   }
 
-  in_place else @copy_at(spare_offset, number) else fail Damage.page(number)
+  in_place else @read_page_at(spare_offset, number) else fail Damage.page(number)
 }
 
-// The spare's page as it is in its own place. It's none if that's damaged or can't be read.
-fn TableFile.original(self, number: Size) -> Page? {
-  @copy_at(page_offset(number), number) catch io.Error(_) { none }
+// It's none if the page is damaged or can't be read, whatever the spare has.
+fn TableFile.page_in_place_if_readable(self, number: Size) -> Page? {
+  @read_page_at(page_offset(number), number) catch io.Error(_) { none }
 }
 
 pub TableFile is Pages {
-  fn read(self, number: Size) -> Page { @page(number) }
+  fn read(self, number: Size) -> Page { @page_or_spare(number) }
 }
 
 // Settles the last page write of an earlier run, so that the spare on the disk is blank or the same
 // as its page. A writer has to call this first, since its own first write gives up the spare copy.
 pub fn TableFile.recover(self) {
   // A spare that reads as blank is cleared again, since the last try may not have reached the disk.
-  (number, spare) = @page_at(spare_offset) else return @clear_spare()
+  (number, spare) = @read_any_page(spare_offset) else return @clear_spare()
 
-  match @original(number) {
+  match @page_in_place_if_readable(number) {
     // The write in place never began, so the spare may not be durable, and can't protect one now.
     // If it were left, damage to the page would later bring out a change that was never made.
     some(page) => if page != spare { return @clear_spare() }
@@ -125,7 +127,7 @@ pub fn TableFile.run(self, steps: [Step]) {
   claim if succeeds { are_writes_synced() and io.File.write_at never failed }
 
   for step in steps {
-    before = @page(step.number)
+    before = @page_or_spare(step.number)
     after = step.applied_to(before)
 
     // `recover` takes a spare that equals its page as proof that the spare was synced.

@@ -33,7 +33,7 @@ test "a page write is whole or absent after a power cut, and after another durin
   }
 
   Disk.restart(each(0..12))
-  seen = reopen().page(1)
+  seen = reopen().page_or_spare(1)
   expect seen == crowd()[1..] or (seen == crowd() and not is_saved)
 
   Disk.power_loss_after = each(0..7)
@@ -44,7 +44,7 @@ test "a page write is whole or absent after a power cut, and after another durin
   } catch _ {}
 
   Disk.restart(each(1..4))
-  expect reopen().page(1) == seen
+  expect reopen().page_or_spare(1) == seen
 }
 
 test "what the next writer finds after a failed write or sync is durable" {
@@ -54,10 +54,10 @@ test "what the next writer finds after a failed write or sync is durable" {
 
   next = reopen()
   next.recover()
-  seen = next.page(1)
+  seen = next.page_or_spare(1)
   next.run(add_elsewhere)
   Disk.restart(each(0..4))
-  expect reopen().page(1) == seen
+  expect reopen().page_or_spare(1) == seen
   expect seen == crowd() or seen == crowd()[1..]
 }
 
@@ -80,9 +80,9 @@ test "a spare whose page was never written can't stand in once a writer has reco
   reopen().recover()
   Disk.restart(each(0..4))
   next = reopen()
-  expect next.page(1) == crowd()
+  expect next.page_or_spare(1) == crowd()
   next.file.write_at(page_offset(1) + 16, "?")
-  expect next.page(1) fails Damage.page(1)
+  expect next.page_or_spare(1) fails Damage.page(1)
 }
 
 test "a power cut can't lose a page that's being repaired after a passing read error" {
@@ -95,7 +95,7 @@ test "a power cut can't lose a page that's being repaired after a passing read e
 
   Fs.failing_calls = []
   Disk.restart(each(0..24))
-  seen = reopen().page(1)
+  seen = reopen().page_or_spare(1)
   expect seen == crowd() or seen == crowd()[1..]
 }
 
@@ -110,7 +110,7 @@ test "a damaged or misplaced page is reported, and the spare of another doesn't 
   table = new_table()
   table.run(add_elsewhere)
   table.file.write_at(page_offset(1), each([u8(0); block_bytes], encode_page(2, [])))
-  expect table.page(1) fails Damage.page(1)
+  expect table.page_or_spare(1) fails Damage.page(1)
 }
 
 test "a file that's cut short or isn't a table is refused" {

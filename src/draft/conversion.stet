@@ -6,7 +6,7 @@ part of draft
 // if its draft runs out of room, growth reads that draft by `source_page`. With one pair, the
 // claims below would suppose that the draft's pages are the older table's. They aren't, so the
 // claims would say nothing about any conversion that grows.
-fn older_page(source: TableFile, number: Size) -> Page { source.page(number) }
+fn older_page(source: TableFile, number: Size) -> Page { source.page_or_spare(number) }
 
 spec fn older_holds(table: [Page]) -> Bool {
   every older_page(_, number) returned page { page == page_of(table, number) }

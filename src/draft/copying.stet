@@ -2,7 +2,7 @@
 part of draft
 
 // Reads of the table that a draft is made from go through this, so that claims can tell them apart.
-fn source_page(source: TableFile, number: Size) -> Page { source.page(number) }
+fn source_page(source: TableFile, number: Size) -> Page { source.page_or_spare(number) }
 
 // Every page that has been read from the source was this table's.
 spec fn source_holds(table: [Page]) -> Bool {

@@ -12,15 +12,15 @@ pub fn Remains.open(take file: io.File, layout: Layout?) -> Remains {
   // If the last page is in its place, nothing has shifted. A page that's out of its place is then a
   // stray, and may be an old one.
   is_aligned = layout is some(known)
-    and table.number_at(page_offset(known.bucket_pages())) == known.bucket_pages()
+    and table.page_number_if_readable(page_offset(known.bucket_pages())) == known.bucket_pages()
   moved = if is_aligned { Map<Size, Int>() } else { table.find_moved() }
   Remains { table, moved }
 }
 
-// The number of the page that's whole at this offset. A failure is left for `read` to report, as
-// the loss of a page.
-fn TableFile.number_at(self, offset: Int) -> Size? {
-  (number, _) = try (@page_at(offset) catch _ { none })
+// The number of the page that's whole at this offset. A failure gives none too, and is left
+// for `read` to report, as the loss of a page.
+fn TableFile.page_number_if_readable(self, offset: Int) -> Size? {
+  (number, _) = try (@read_any_page(offset) catch _ { none })
   number
 }
 
@@ -28,7 +28,7 @@ fn TableFile.number_at(self, offset: Int) -> Size? {
 fn TableFile.find_moved(self) -> Map<Size, Int> {
   var offsets = Map<Size, Int>()
   for offset in 0..@file.size() by block_bytes {
-    number = @number_at(offset) else continue
+    number = @page_number_if_readable(offset) else continue
     edit nearest = offsets.get_or_insert(number, offset)
     if (offset - page_offset(number)).abs() <= (nearest - page_offset(number)).abs() {
       nearest = offset
@@ -50,7 +50,7 @@ pub fn Remains.page_numbers(self) -> List<Size> {
 
 pub Remains is Pages {
   fn read(self, number: Size) -> Page {
-    offset = @moved.get(number) else return @table.page(number)
-    @table.copy_at(offset, number) else fail Damage.page(number)
+    offset = @moved.get(number) else return @table.page_or_spare(number)
+    @table.read_page_at(offset, number) else fail Damage.page(number)
   }
 }

@@ -3,8 +3,8 @@ part of table_file
 
 // The page that the spare is standing in for, if there is one.
 pub fn TableFile.repairable_page(self) -> Size? {
-  (number, _) = try @page_at(spare_offset)
-  if @original(number) is none { number } else { none }
+  (number, _) = try @read_any_page(spare_offset)
+  if @page_in_place_if_readable(number) is none { number } else { none }
 }
 
 // A table in which the spare stands in for just one known page, so that it hides no other fault,
@@ -14,6 +14,6 @@ pub data Strict { table: read TableFile, repairable: Size? }
 pub Strict is Pages {
   fn read(self, number: Size) -> Page {
     offset = if @repairable == number { spare_offset } else { page_offset(number) }
-    @table.copy_at(offset, number) else fail Damage.page(number)
+    @table.read_page_at(offset, number) else fail Damage.page(number)
   }
 }
