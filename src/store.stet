@@ -192,25 +192,29 @@ fn Writer.convert(edit self) {
   @table = rebuild(@folder, @table.file.stat(), () => @draft())
 }
 
-// A change to the barcode's long form leaves no other form of it in such a table.
-spec fn is_ready_for(layout: Layout, barcode: Barcode) -> Bool {
-  not layout.has_short_forms or not has_two_forms(barcode)
+// Converts an older table before a put or a delete, or returns the damage that prevents it.
+//
+// Converting reads every page, and damage to other barcodes' pages shouldn't stop a change. So the
+// change is then made in place, unless it may involve both forms of its item. Those would take two
+// changes, and a kill between them could bring out an old shelf, so the command fails with the
+// damage. The next two functions apply that rule to a put and to a delete.
+fn Writer.convert_unless_damaged(edit self) -> Damage? {
+  claim if succeeds { (result is not none) == @table.layout.has_short_forms }
+
+  @convert() catch Damage(damage) { return damage }
+  none
 }
 
-// Converting reads every page. A barcode with one form can do without it, so that damage to pages
-// that aren't its own doesn't stop a put.
-fn Writer.convert_for(edit self, barcode: Barcode) {
-  claim if succeeds { is_ready_for(@table.layout, barcode) }
+// A put doesn't look for the item's other form, so it's refused if there could be one.
+fn can_put_unconverted(barcode: Barcode) -> Bool { not has_two_forms(barcode) }
 
-  @convert() catch Damage(damage) {
-    if has_two_forms(barcode) { fail damage }
-  }
-}
-
-pub fn grow(folder: Path) {
-  var writer = Writer.open(folder)
-  writer.convert()
-  writer.grow()
+// A delete looks for both forms, and erases the one that's saved. Returns none if both are.
+fn Writer.plan_delete_unconverted(self, barcode: Barcode) -> List<Step>? {
+  long_steps = @plan_delete(long_form(barcode))
+  short = short_form(barcode) else return long_steps
+  short_steps = @plan_delete(short)
+  if long_steps.is_empty() { return short_steps }
+  if short_steps.is_empty() { long_steps } else { none }
 }
 
 // What a put did: the number of pages that the table grew to, if it had to, and then the writes.
@@ -219,12 +223,15 @@ pub data Placement { grown_to: Size?, steps: List<Step> }
 pub fn put(folder: Path, record: Record) -> Placement {
   claim before Writer.plan_put(planner, planned) {
     planned == Record { ..record, barcode: long_form(record.barcode) }
-      and is_ready_for(planner.table.layout, record.barcode)
+      and (not planner.table.layout.has_short_forms or not has_two_forms(record.barcode))
   }
 
   var writer = Writer.open(folder)
   pages_before = writer.table.layout.bucket_pages()
-  writer.convert_for(record.barcode)
+  if writer.convert_unless_damaged() is some(damage) and not can_put_unconverted(record.barcode) {
+    fail damage
+  }
+
   loop {
     if writer.plan_put(in_long_form(record)) is some(steps) {
       writer.run(steps)
@@ -234,21 +241,6 @@ pub fn put(folder: Path, record: Record) -> Placement {
 
     writer.grow()
   }
-}
-
-// Puts each record that `next` gives, all or nothing. It works on a copy of the table, so lookups
-// carry on meanwhile, and it doesn't sync for each record.
-pub fn load<E>(folder: Path, next: fn() -> Record? fails E) {
-  claim before Draft.put(target, _, record) {
-    not target.has_short_forms() and not is_short_form(record.barcode)
-  }
-
-  writer = Writer.open(folder)
-  _ = rebuild(writer.folder, writer.table.file.stat(), () => {
-    var staged = writer.draft()
-    while next() is some(record) { staged.put(writer.folder, in_long_form(record)) }
-    staged
-  })
 }
 
 // Returns whether the table had the barcode.
@@ -269,24 +261,34 @@ pub fn delete(folder: Path, barcode: Barcode) -> Bool {
   }
 
   var writer = Writer.open(folder)
-  obstacle: Damage? = {
-    writer.convert()
-    none
-  } catch Damage(damage) {
-    damage
-  }
-
-  var steps = writer.plan_delete(long_form(barcode))
-  if obstacle is some(damage) and short_form(barcode) is some(short) {
-    short_steps = writer.plan_delete(short)
-
-    // Two forms would take two changes, and a kill between them could bring out an old shelf.
-    if not steps.is_empty() and not short_steps.is_empty() { fail damage }
-    if steps.is_empty() { steps = short_steps }
+  steps = match writer.convert_unless_damaged() {
+    none => writer.plan_delete(long_form(barcode))
+    some(damage) => writer.plan_delete_unconverted(barcode) else fail damage
   }
 
   writer.run(steps)
   not steps.is_empty()
+}
+
+pub fn grow(folder: Path) {
+  var writer = Writer.open(folder)
+  writer.convert()
+  writer.grow()
+}
+
+// Puts each record that `next` gives, all or nothing. It works on a copy of the table, so lookups
+// carry on meanwhile, and it doesn't sync for each record.
+pub fn load<E>(folder: Path, next: fn() -> Record? fails E) {
+  claim before Draft.put(target, _, record) {
+    not target.has_short_forms() and not is_short_form(record.barcode)
+  }
+
+  writer = Writer.open(folder)
+  _ = rebuild(writer.folder, writer.table.file.stat(), () => {
+    var staged = writer.draft()
+    while next() is some(record) { staged.put(writer.folder, in_long_form(record)) }
+    staged
+  })
 }
 
 // Carries out the plan on a copy of the table, as a load does. The copy only takes the table's
@@ -308,7 +310,9 @@ pub fn reset<E>(folder: Path, plan: ResetPlan, announce: fn([Change]) fails E) {
   replacing = writer.table.file.stat()
   changes = work_list(plan, survey_or_fail(writer.table).records)
 
-  // A `put` line that changes no place may still name a form that an older table doesn't find.
+  // With no changes there's nothing to write, except that an older table still has to be converted.
+  // A `put` line may name an item that's already in its place, but saved in its other form. That's
+  // no change, yet a lookup of the line's barcode would miss until the table is converted.
   if changes.is_empty() and not writer.table.layout.has_short_forms { return }
   _ = rebuild(writer.folder, replacing, () => {
     var staged = writer.draft()
