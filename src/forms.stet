@@ -30,25 +30,22 @@ pub fn in_long_form(record: Record) -> Record {
   Record { ..record, barcode: long_form(record.barcode) }
 }
 
-pub fn has_two_forms(barcode: Barcode) -> Bool {
-  claim every other: Barcode {
-    if not result and is_same_item(barcode, other) { other == barcode }
-  }
-
-  long = long_form(barcode)
-  long[0] == '0'
-    and long[1..=short_digits].all(byte => byte.is_digit())
-    and long[short_digits + 1..].all(byte => byte == 0)
-}
-
-// The item's form of 12 digits, if it has one.
+// The item's form of 12 digits. It's none if the item has only one form.
 pub fn short_form(barcode: Barcode) -> Barcode? {
   claim every other: Barcode {
     is_same_item(barcode, other) == (other == long_form(barcode) or result == other)
   }
 
-  if not has_two_forms(barcode) { return none }
+  claim every other: Barcode {
+    if result is none and is_same_item(barcode, other) { other == barcode }
+  }
+
   long = long_form(barcode)
+  is_zero_and_12_digits = long[0] == '0'
+    and long[1..=short_digits].all(byte => byte.is_digit())
+    and long[short_digits + 1..].all(byte => byte == 0)
+  if not is_zero_and_12_digits { return none }
+
   var short = long
   short[..short_digits].copy_from(long[1..=short_digits])
   short[short_digits] = 0

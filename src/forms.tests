@@ -5,7 +5,7 @@ fn long_text(barcode: Str) -> Text { record.text(long_form(parse_barcode(barcode
 test "twelve digits gain a zero, whatever they begin with and whatever their check digit" {
   short = each("012345678905", "012345678900", "725272730706", "000000000000", "999999999999")
   expect long_text(short) == "0{short}" and long_text("0{short}") == "0{short}"
-  expect has_two_forms(parse_barcode(each(short, "0{short}")))
+  expect short_form(parse_barcode(each(short, "0{short}"))) == parse_barcode(short)
 }
 
 test "any other barcode has one form" {
@@ -26,5 +26,5 @@ test "any other barcode has one form" {
     "01234567890٣",  // 12 digits, if any script's counted
     "0".repeat(48),
   )
-  expect long_text(barcode) == barcode and not has_two_forms(parse_barcode(barcode))
+  expect long_text(barcode) == barcode and short_form(parse_barcode(barcode)) is none
 }

@@ -10,7 +10,7 @@ import ./blocks { block_bytes }
 import ./cuckoo
 import ./draft { Draft, table_name }
 import ./file_model { Saved, is_lookup_read, spare_start }
-import ./forms { Clash, has_two_forms, in_long_form, is_short_form, long_form, short_form }
+import ./forms { Clash, in_long_form, is_short_form, long_form, short_form }
 import ./forms_model { is_same_item }
 import ./layout { Layout }
 import ./model { says }
@@ -92,7 +92,7 @@ pub fn get(folder: Path, barcode: Barcode) -> Lookup {
       found,
       may_be_in_other_form: found is none
         and table.layout.has_short_forms
-        and has_two_forms(barcode),
+        and short_form(barcode) is not none,
     }
   })
 }
@@ -206,7 +206,7 @@ fn Writer.convert_unless_damaged(edit self) -> Damage? {
 }
 
 // A put doesn't look for the item's other form, so it's refused if there could be one.
-fn can_put_unconverted(barcode: Barcode) -> Bool { not has_two_forms(barcode) }
+fn can_put_unconverted(barcode: Barcode) -> Bool { short_form(barcode) is none }
 
 // A delete looks for both forms, and erases the one that's saved. Returns none if both are.
 fn Writer.plan_delete_unconverted(self, barcode: Barcode) -> List<Step>? {
@@ -223,7 +223,7 @@ pub data Placement { grown_to: Size?, steps: List<Step> }
 pub fn put(folder: Path, record: Record) -> Placement {
   claim before Writer.plan_put(planner, planned) {
     planned == Record { ..record, barcode: long_form(record.barcode) }
-      and (not planner.table.layout.has_short_forms or not has_two_forms(record.barcode))
+      and (not planner.table.layout.has_short_forms or short_form(record.barcode) is none)
   }
 
   var writer = Writer.open(folder)
