@@ -7,7 +7,7 @@ import ./file_model { are_readers_locked_out }
 import ./forms { long_form }
 import ./input { Input }
 import ./layout { Layout, Slots, max_half, max_slots, reserve }
-import ./notices { UnreportedClash }
+import ./messages { LostOutput, not_found, report_any_failure }
 import ./pages { Damage, Step }
 import ./record {
   Barcode, Invalid, Record, parse_aisle, parse_barcode, parse_shelf, parse_stored_barcode,
@@ -67,12 +67,6 @@ Create is cli.Cli { pages as "--pages N" }
 Put is cli.Cli { explain as "-e --explain" }
 Reset is cli.Cli
 
-const not_found: u8 = 1
-const bad_input: u8 = 2
-const io_failed: u8 = 3
-const damaged: u8 = 4
-const output_lost: u8 = 101  // The runtime gives the other commands this code.
-
 fn Create.layout(self) -> Layout {
   Layout {
     half: @pages / 2,
@@ -85,19 +79,13 @@ fn Create.layout(self) -> Layout {
 
 fn as_typed(argument: Str) -> List<u8> { system.raw_name_bytes(argument) }
 
-fn page_name(number: Int) -> Text {
-  if number == reserve { "reserve" } else { "page {number}" }
-}
-
 // A chain may move short forms, in an older table that's too damaged to convert.
 fn describe(step: Step) -> Text {
   var changes = List<Text>()
   if step.erase is some(barcode) { changes.push("erase {record.text(long_form(barcode))}") }
   if step.add is some(added) { changes.push("add {record.text(long_form(added.barcode))}") }
-  "{page_name(step.number)}: {changes.join(", ")}"
+  "{messages.page_name(step.number)}: {changes.join(", ")}"
 }
-
-fn report_missing(barcode: Str) -> u8 { io.report(not_found, "cuckoo: {barcode}: not found") }
 
 fn print_counts(layout: Layout, survey: Survey) {
   Console.print("records: {survey.records.size}")
@@ -116,8 +104,8 @@ fn get(folder: Path, barcode: Str) -> u8 {
 
   asked = parse_barcode(as_typed(barcode))
   lookup = store.get(folder, asked)
-  if lookup.may_be_in_other_form { notices.report_older_table() }
-  found = lookup.found else return report_missing(barcode)
+  if lookup.may_be_in_other_form { messages.report_older_table() }
+  found = lookup.found else return messages.report_missing(barcode)
   Console.print(line_as_asked(found, asked))
   0
 }
@@ -133,7 +121,8 @@ fn scan(folder: Path) -> u8 {
 
     barcode = line.trim()
     if barcode.is_empty() { return }
-    exit_code = max(exit_code, reporting(() => answer(folder, barcode, edit has_given_notice)))
+    exit_code =
+      max(exit_code, report_any_failure(() => answer(folder, barcode, edit has_given_notice)))
   })
 
   exit_code
@@ -147,7 +136,7 @@ fn answer(folder: Path, barcode: [u8], edit has_given_notice: Bool) -> u8 {
     asked = parse_barcode(barcode)
     lookup = store.get(folder, asked)
     if lookup.may_be_in_other_form and not has_given_notice {
-      notices.report_older_table()
+      messages.report_older_table()
       has_given_notice = true
     }
 
@@ -176,13 +165,11 @@ fn load(folder: Path) -> u8 {
 
     none
   }) catch Invalid(invalid) {
-    return io.report(bad_input, "cuckoo: line {line_number}: {invalid.message}")
+    return messages.report_bad_line(line_number, invalid.message)
   }
 
   0
 }
-
-data LostOutput { error: io.Error }
 
 const lines_per_write = 1024
 
@@ -207,7 +194,10 @@ fn reset(folder: Path, is_preview: Bool) -> u8 {
   }
 
   var lines = Input()
-  plan = ResetPlan.read(() => lines.read_line()) catch BadPlan(bad) { return report_bad_plan(bad) }
+  plan = ResetPlan.read(() => lines.read_line()) catch BadPlan(bad) {
+    return messages.report_bad_plan(bad)
+  }
+
   if is_preview {
     write_work_list(store.preview(folder, plan))
   } else {
@@ -226,9 +216,9 @@ fn list(folder: Path, aisle: Text?, shelf: Text?) -> u8 {
   for found in survey.records { Console.print(found.line()) }
 
   // Damage may hide what's there, so it never passes for an empty place.
-  exit_code = report_findings(survey)
+  exit_code = messages.report_findings(survey)
   if exit_code == 0 and aisle is not none and survey.records.is_empty() {
-    return io.report(not_found, "cuckoo: nothing is there")
+    return messages.report_empty_place()
   }
 
   exit_code
@@ -247,7 +237,7 @@ fn run(folder: Path, command: Command) -> u8 {
     :get(barcode) => return get(folder, barcode)
     :delete(barcode) => {
       was_there = store.delete(folder, parse_stored_barcode(as_typed(barcode)))
-      if not was_there { return report_missing(barcode) }
+      if not was_there { return messages.report_missing(barcode) }
     }
     :scan => return scan(folder)
     :load => return load(folder)
@@ -257,93 +247,15 @@ fn run(folder: Path, command: Command) -> u8 {
     :check => {
       (layout, survey) = store.survey_strictly(folder)
       print_counts(layout, survey)
-      if layout.has_short_forms { notices.report_older_table() }
-      return report_findings(survey)
+      if layout.has_short_forms { messages.report_older_table() }
+      return messages.report_findings(survey)
     }
   }
 
   0
 }
 
-fn describe_mistake(mistake: Mistake) -> LogLine {
-  match mistake {
-    :malformed => "expected move, clear, put, delete or end, with the right number of words"
-    :field(invalid) => invalid.message
-    :repeated => "an earlier line is about the same barcode, shelf or aisle"
-    :after_end => "nothing may follow end"
-  }
-}
-
-fn report_bad_plan(bad: BadPlan) -> u8 {
-  match bad {
-    :line(number, mistake) =>
-      io.report(bad_input, "cuckoo: line {number}: {describe_mistake(mistake)}")
-    :no_end => io.report(bad_input, "cuckoo: the plan has no end, so it may have been cut short")
-  }
-}
-
-fn describe_typo(subject: Subject) -> Text {
-  match subject {
-    :item(barcode) => "{record.text(barcode)}: not found"
-    :shelf(aisle, shelf) => "nothing is in aisle {record.text(aisle)} on shelf {record.text(shelf)}"
-    :aisle(aisle) => "nothing is in aisle {record.text(aisle)}"
-  }
-}
-
-fn report_typos(typos: Typos) -> u8 {
-  for (number, subject) in typos.lines {
-    io.print_error("cuckoo: line {number}: {describe_typo(subject)}")
-  }
-
-  not_found
-}
-
-fn describe_damage(damage: Damage) -> Text {
-  match damage {
-    :header => "the header is damaged, or the file isn't a table"
-    :size => "the table's file has the wrong size"
-    :shifted => "some pages aren't in their places"
-    :page(number) => "{page_name(number)} is damaged"
-    :repairable_page(number) => "{page_name(number)} is damaged, but the next write will repair it"
-    :copies(barcode) => "the copies of {record.text(barcode)} disagree"
-  }
-}
-
-fn report_damage(damage: Damage) -> u8 {
-  io.print_error("cuckoo: {describe_damage(damage)}")
-  damaged
-}
-
-fn report_file_error(error: io.Error) -> u8 { io.report(io_failed, "cuckoo: {error}") }
-
-// Returns the highest exit code of what the survey found, which is 0 if all is well.
-fn report_findings(survey: Survey) -> u8 {
-  _ = notices.report_clashes(survey.clashes)
-  var exit_code: u8 = 0
-  for error in survey.read_errors { exit_code = max(exit_code, report_file_error(error)) }
-  for damage in survey.damage { exit_code = max(exit_code, report_damage(damage)) }
-  exit_code
-}
-
-// Returns the work's exit code, or reports its failure and returns the code for that.
-fn reporting(
-  work: fn() -> u8 fails Invalid | io.Error | Damage | Survey | Typos | LostOutput | UnreportedClash,
-) -> u8 {
-  work() catch e {
-    match e {
-      Invalid(invalid) => io.report(bad_input, "cuckoo: {invalid.message}")
-      io.Error(error) => report_file_error(error)
-      Damage(damage) => report_damage(damage)
-      Survey(survey) => report_findings(survey)
-      Typos(typos) => report_typos(typos)
-      LostOutput(lost) =>
-        io.report(output_lost, "cuckoo: the work list was lost, so nothing changed: {lost.error}")
-      UnreportedClash(_) => output_lost  // It's standard error that can't be written.
-    }
-  }
-}
-
 fn main() -> u8 {
   options = cli.read<Options>("cuckoo") catch e { return cli.report(e) }
-  reporting(() => run(options.folder.path(), options.command))
+  report_any_failure(() => run(options.folder.path(), options.command))
 }

@@ -13,8 +13,8 @@ import ./file_model { Saved, is_lookup_read, spare_start }
 import ./forms { Clash, in_long_form, is_short_form, long_form, short_form }
 import ./forms_model { is_same_item }
 import ./layout { Layout }
+import ./messages { UnreportedClash }
 import ./model { says }
-import ./notices { UnreportedClash }
 import ./pages { Damage, Pages, Step }
 import ./record { Barcode, Record }
 import ./reset_plan { ResetPlan }
@@ -181,7 +181,7 @@ fn Writer.draft(self) -> Draft {
   if not @table.layout.has_short_forms { return Draft.copy_of(@folder, @table) }
   var clashes = Set<Clash>()
   converted = Draft.converted(@folder, @table, edit clashes)
-  if not notices.report_clashes(clashes.keys()) { fail UnreportedClash {} }
+  if not messages.report_clashes(clashes.keys()) { fail UnreportedClash {} }
   converted
 }
 
@@ -336,6 +336,6 @@ pub fn preview(folder: Path, plan: ResetPlan) -> List<Change> {
   file = io.Folder.open_to_read(folder).open(table_name)
   found = without_writers(file, locked => survey_or_fail(TableFile.open(locked)))
   changes = work_list(plan, found.records)
-  _ = notices.report_clashes(found.clashes)
+  _ = messages.report_clashes(found.clashes)
   changes
 }
