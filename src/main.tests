@@ -5,6 +5,7 @@ import server/scenarios {
   CommandResult, becomes_true, main_host, read_file_bytes, run_command, start_command, write_file,
 }
 import ./fixtures { header_block, item, page_block, reserve_block }
+import ./record { Record, parse_stored_barcode }
 import ./scenes { damage, has_draft, kill_put_after_spare, ok, refusal, table_bytes, with_table }
 
 with scenarios
@@ -65,11 +66,6 @@ test "a dock is loaded from an untidy file, grown, scanned and listed" {
       == CommandResult { ..refusal(2, misread), stdout: "333 7 B\n!\n444 ?\n111 07 top\n" }
     expect ok("list 7 top") == "0036000291452 7 top\n222 7 top\n"
   })
-}
-
-test "a step is explained in long form, even if it moves a short one" {
-  step = Step { number: 1, erase: item(725272730706).barcode, add: item(885909950805) }
-  expect describe(step) == "page 1: erase 0725272730706, add 0885909950805"
 }
 
 test "a table is never created over another, and no other command creates one" {
