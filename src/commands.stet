@@ -8,9 +8,7 @@ import ./input { Input }
 import ./layout { Layout }
 import ./messages { LostOutput, not_found, report_any_failure }
 import ./pages { Step }
-import ./record {
-  Barcode, Invalid, Record, parse_aisle, parse_barcode, parse_shelf, parse_stored_barcode,
-}
+import ./record { Invalid, Record, parse_aisle, parse_barcode, parse_shelf, parse_stored_barcode }
 import ./reset_plan { BadPlan, ResetPlan }
 import ./store
 import ./work_list { Change }
@@ -40,53 +38,54 @@ pub fn put(folder: Path, barcode: Str, aisle: Str, shelf: Str, should_explain: B
   0
 }
 
-// The record's line, with its barcode in the form that was asked for.
-fn line_as_asked(found: Record, barcode: Barcode) -> Text { Record { ..found, barcode }.line() }
+// The record's line, with its barcode in the form that was asked for. After a miss in an older
+// table, it gives the notice about that, unless this run already has.
+fn find_line(folder: Path, barcode: [u8], edit has_given_notice: Bool) -> Text? {
+  asked = parse_barcode(barcode)
+  lookup = store.get(folder, asked)
+  if lookup.may_be_in_other_form and not has_given_notice {
+    messages.report_older_table()
+    has_given_notice = true
+  }
+
+  lookup.found.map(found => Record { ..found, barcode: asked }.line())
+}
 
 pub fn get(folder: Path, barcode: Str) -> u8 {
   claim store.get.calls.size <= 1
   claim never uses files except [store.get]
 
-  asked = parse_barcode(as_typed(barcode))
-  lookup = store.get(folder, asked)
-  if lookup.may_be_in_other_form { messages.report_older_table() }
-  found = lookup.found else return messages.report_missing(barcode)
-  Console.print(line_as_asked(found, asked))
+  var has_given_notice = false
+  found = find_line(folder, as_typed(barcode), edit has_given_notice)
+  line = found else return messages.report_missing(barcode)
+  Console.print(line)
   0
 }
 
 // Prints one line for each barcode, so that a scanner stays in step with its answers. It holds no
 // lock while it prints or waits. Returns the highest exit code that a `get` would have had.
 pub fn scan(folder: Path) -> u8 {
-  claim never uses files except [answer, io.each_stdin_line]
+  claim never uses files except [print_scan_answer, io.each_stdin_line]
 
   var exit_code: u8 = 0, has_given_notice = false
   io.each_stdin_line(line => {
-    claim answer.calls.size <= 1
+    claim print_scan_answer.calls.size <= 1
 
     barcode = line.trim()
     if barcode.is_empty() { return }
-    exit_code =
-      max(exit_code, report_any_failure(() => answer(folder, barcode, edit has_given_notice)))
+    code = report_any_failure(() => print_scan_answer(folder, barcode, edit has_given_notice))
+    exit_code = max(exit_code, code)
   })
 
   exit_code
 }
 
-fn answer(folder: Path, barcode: [u8], edit has_given_notice: Bool) -> u8 {
+// Prints the record, `BARCODE ?` if there's none, or `!` if the lookup fails.
+fn print_scan_answer(folder: Path, barcode: [u8], edit has_given_notice: Bool) -> u8 {
   claim store.get.calls.size <= 1
   claim never uses files except [store.get]
 
-  line = {
-    asked = parse_barcode(barcode)
-    lookup = store.get(folder, asked)
-    if lookup.may_be_in_other_form and not has_given_notice {
-      messages.report_older_table()
-      has_given_notice = true
-    }
-
-    lookup.found.map(found => line_as_asked(found, asked))
-  } catch e {
+  line = find_line(folder, barcode, edit has_given_notice) catch e {
     Console.print("!")
     fail e
   }
