@@ -1,4 +1,8 @@
 // Searches breadth first for the shortest chain of moves that makes room for a new record.
+//
+// It's one loop over one queue on purpose. The same search can be written level by level, in nested
+// loops, but then the prover can't follow a draft's reads through it. The claim on `Draft.plan_put`
+// needs that, and is near the prover's limit even so, and the claims on filling a draft rest on it.
 part proofs/routes, proofs/shortest
 
 import xxh
@@ -17,6 +21,9 @@ data Arrival { number: Size, record: Record, then: List<Step> }
 // A later arrival at a full page only has room if the page has a copy of its record. The
 // fingerprints of the page's barcodes rule that out without reading it again, in a tenth of its
 // size.
+//
+// `moves` is how many moves the first arrival at the page took. Only the proof uses it, to show
+// that no later arrival could have led to a shorter chain.
 data FullPage { fingerprints: List<u64>, moves: ProofOnly<Int> }
 
 fn fingerprint(layout: Layout, barcode: Barcode) -> u64 { xxh.xxh64(barcode, layout.seed) }
@@ -71,7 +78,7 @@ pub fn find_chain(layout: Layout, record: Record) -> List<Step>? {
     }
 
     spec before = search
-    if search.first_opening(layout, arrivals) is some(steps) { return steps }
+    if search.fit_or_enqueue_each(layout, arrivals) is some(steps) { return steps }
     spec tried = search
     prove tried.is_in_order(moves)
     prove every table: List<Page> {
@@ -110,8 +117,8 @@ pub fn find_chain(layout: Layout, record: Record) -> List<Step>? {
   }
 }
 
-// The steps for the first of these arrivals that doesn't have to push another record out.
-fn Search.first_opening(edit self, layout: Layout, arrivals: [Arrival]) -> List<Step>? {
+// Tries the arrivals in order, and returns the steps for the first that fits.
+fn Search.fit_or_enqueue_each(edit self, layout: Layout, arrivals: [Arrival]) -> List<Step>? {
   claim @has_grown(old self, arrivals)
   claim every table: List<Page> {
     if succeeds and was_read_from(table) and (old self).knows(layout, table) {
@@ -147,7 +154,7 @@ fn Search.first_opening(edit self, layout: Layout, arrivals: [Arrival]) -> List<
       }
     }
 
-    if @opening(layout, arrival) is some(steps) {
+    if @fit_or_enqueue(layout, arrival) is some(steps) {
       prove every table: List<Page> {
         every new: Record {
           if was_read_from(table)
@@ -168,7 +175,9 @@ fn Search.first_opening(edit self, layout: Layout, arrivals: [Arrival]) -> List<
   none
 }
 
-fn Search.opening(edit self, layout: Layout, arrival: Arrival) -> List<Step>? {
+// Returns the whole chain if the arrival fits without pushing another record out. Otherwise its
+// page is full, and the first arrival there joins the queue.
+fn Search.fit_or_enqueue(edit self, layout: Layout, arrival: Arrival) -> List<Step>? {
   barcode = arrival.record.barcode
   if @full.get(arrival.number) is some(known)
       and not known.fingerprints.has(fingerprint(layout, barcode)) {
