@@ -3,7 +3,7 @@
 // It's one loop over one queue on purpose. The same search can be written level by level, in nested
 // loops, but then the prover can't follow a draft's reads through it. The claim on `Draft.plan_put`
 // needs that, and is near the prover's limit even so, and the claims on filling a draft rest on it.
-part proofs/routes, proofs/shortest
+part proofs/rounds, proofs/routes, proofs/shortest
 
 import xxh
 import ./layout { Layout, reserve }
@@ -60,59 +60,17 @@ pub fn find_chain(layout: Layout, record: Record) -> List<Step>? {
   spec var moves = 0
 
   loop {
-    invariant 0 <= moves <= layout.max_moves
-      and has_depth(arrivals, moves)
-      and search.is_in_order(moves)
-    invariant every table: List<Page> {
-      if was_read_from(table) {
-        search.has_covered(layout, table, record, moves, arrivals)
-          and not has_chain(layout, table, record, moves - 1)
-      }
-    }
-
-    invariant every table: List<Page> {
-      if was_read_from(table) and is_new(layout, table, record) {
-        search.are_routes(layout, table, arrivals, record)
-          and search.can_go_on(layout, table, record)
-      }
-    }
+    invariant search.is_ready(layout, record, moves, arrivals)
 
     spec before = search
     if search.fit_or_enqueue_each(layout, arrivals) is some(steps) { return steps }
     spec tried = search
-    prove tried.is_in_order(moves)
-    prove every table: List<Page> {
-      if was_read_from(table) {
-        tried.has_covered(layout, table, record, moves, [])
-          and not has_chain(layout, table, record, tried.moves_covered(layout))
-          and if is_new(layout, table, record) { tried.can_go_on(layout, table, record) }
-      }
-    } by {
-      trying_covers_arrivals(layout, table, before, tried, arrivals, record, moves)
-      no_chain_was_missed(layout, table, tried, record, moves)
-      if is_new(layout, table, record) {
-        trying_keeps_routes(layout, table, before, tried, arrivals, record)
-      }
-    }
+    proof trying_misses_nothing(layout, before, tried, arrivals, record, moves)
 
     next = search.queue.pop_front() else return none
     if next.then.size == layout.max_moves { return none }
     arrivals = next.push_out_each(layout, read_page(next.number))
-    prove every table: List<Page> {
-      if was_read_from(table) {
-        search.has_covered(layout, table, record, next.then.size + 1, arrivals)
-          and if is_new(layout, table, record) {
-            search.are_routes(layout, table, arrivals, record)
-              and search.can_go_on(layout, table, record)
-          }
-      }
-    } by {
-      pushing_covers_a_page(layout, table, tried, search, arrivals, record, moves)
-      if is_new(layout, table, record) {
-        pushing_extends_routes(layout, table, tried, search, arrivals, record)
-      }
-    }
-
+    proof pushing_goes_deeper(layout, tried, search, arrivals, record, moves)
     spec moves = next.then.size + 1
   }
 }
