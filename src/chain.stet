@@ -78,54 +78,17 @@ pub fn find_chain(layout: Layout, record: Record) -> List<Step>? {
 // Tries the arrivals in order, and returns the steps for the first that fits.
 fn Search.fit_or_enqueue_each(edit self, layout: Layout, arrivals: [Arrival]) -> List<Step>? {
   claim @has_grown(old self, arrivals)
-  claim every table: List<Page> {
-    if succeeds and was_read_from(table) and (old self).knows(layout, table) {
-      @knows(layout, table)
-        and if result is some(steps) {
-          any arrival in arrivals {
-            arrival.is_open(layout, table) and steps == arrival.steps(table)
-          }
-        } else {
-          every arrival in arrivals { @is_shut(table, arrival.number, arrival.record) }
-        }
-    }
-  }
-
-  claim every table: List<Page> {
-    every new: Record {
-      if succeeds
-          and was_read_from(table)
-          and is_new(layout, table, new)
-          and (old self).knows(layout, table)
-          and (old self).are_routes(layout, table, arrivals, new) {
-        if result is some(steps) { is_safe_plan(layout, table, steps, new.barcode, new) }
-      }
-    }
+  claim if succeeds { @has_tried(old self, layout, arrivals, result) }
+  claim if succeeds and result is some(steps) {
+    (old self).leads_safely_to(layout, arrivals, steps)
   }
 
   for done, arrival in arrivals {
     invariant @has_grown(old self, arrivals)
-    invariant every table: List<Page> {
-      if was_read_from(table) and (old self).knows(layout, table) {
-        @knows(layout, table)
-          and every tried in arrivals[..done] { @is_shut(table, tried.number, tried.record) }
-      }
-    }
+    invariant @has_tried(old self, layout, arrivals[..done], none)
 
     if @fit_or_enqueue(layout, arrival) is some(steps) {
-      prove every table: List<Page> {
-        every new: Record {
-          if was_read_from(table)
-              and is_new(layout, table, new)
-              and (old self).knows(layout, table)
-              and (old self).are_routes(layout, table, arrivals, new) {
-            is_safe_plan(layout, table, steps, new.barcode, new)
-          }
-        }
-      } by {
-        opening_is_safe(layout, table, old self, arrival, new)
-      }
-
+      proof fitting_is_safe(layout, old self, arrival)
       return steps
     }
   }

@@ -42,6 +42,56 @@ spec fn Search.has_shut(self, layout: Layout, table: [Page], arrivals: [Arrival]
     and every arrival in arrivals { @is_shut(table, arrival.number, arrival.record) }
 }
 
+// Since `start`, the search has found the chain of an arrival that fits, or else that none does.
+spec fn Search.has_tried(
+  self,
+  start: Search,
+  layout: Layout,
+  arrivals: [Arrival],
+  found: List<Step>?,
+) -> Bool {
+  every table: List<Page> {
+    if was_read_from(table) and start.knows(layout, table) {
+      if found is some(steps) {
+        @knows(layout, table) and any arrival in arrivals {
+          arrival.is_open(layout, table) and steps == arrival.steps(table)
+        }
+      } else {
+        @has_shut(layout, table, arrivals)
+      }
+    }
+  }
+}
+
+// If the arrivals end routes that add a new record, then the steps are a safe plan to add it.
+spec fn Search.leads_safely_to(self, layout: Layout, arrivals: [Arrival], steps: [Step]) -> Bool {
+  every table: List<Page> {
+    every new: Record {
+      if was_read_from(table)
+          and is_new(layout, table, new)
+          and @knows(layout, table)
+          and @are_routes(layout, table, arrivals, new) {
+        is_safe_plan(layout, table, steps, new.barcode, new)
+      }
+    }
+  }
+}
+
+proof fn fitting_is_safe(layout: Layout, search: Search, arrival: Arrival) {
+  claim every table: List<Page> {
+    every new: Record {
+      if is_new(layout, table, new)
+          and arrival.is_open(layout, table)
+          and search.knows(layout, table)
+          and search.is_route(layout, table, arrival, new) {
+        is_safe_plan(layout, table, arrival.steps(table), new.barcode, new)
+      }
+    }
+  } by {
+    opening_is_safe(layout, table, search, arrival, new)
+  }
+}
+
 proof fn trying_misses_nothing(
   layout: Layout,
   before: Search,
