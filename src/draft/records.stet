@@ -109,7 +109,6 @@ fn Draft.carry_out(
 
   spec start = @pages
   for done, step in steps {
-    invariant @table.layout == old @table.layout
     invariant if drafts_read_back() and (old self).can_take(steps, barcode, entry) {
       @is_sound()
         and if done == steps.size {

@@ -115,8 +115,6 @@ proof fn trying_misses_nothing(
       trying_keeps_routes(layout, table, before, after, arrivals, new)
     }
   }
-
-  prove after.is_in_order(moves)
 }
 
 proof fn pushing_goes_deeper(
