@@ -30,13 +30,11 @@ None.
 
 ### Barcodes, aisles and shelves
 
-- A barcode has at most 48 bytes, and an aisle and a shelf at most 16 each. No field may have a
-  space or a control character.
 - The GS that scanners send between the fields of some GS1-128 codes is a control character, so it's
   refused. Other invisible characters, such as a zero-width space, are kept, and make a different
   barcode that looks the same.
-- Apart from rule 11, all three are compared byte for byte, so case and leading zeros matter, and
-  aisle `07` isn't `7`. Check digits aren't verified.
+- Apart from rule 11, barcodes, aisles and shelves are compared byte for byte, so case and leading
+  zeros matter, and aisle `07` isn't `7`. Check digits aren't verified.
 - `delete` names a barcode in the form that was asked for. A plan and every list go by the 13-digit
   form: a line for each form is a repeated line, a refusal names that form, and barcodes are sorted
   by its bytes.
@@ -79,15 +77,13 @@ None.
   a symbolic link, though the folder may be one.
 - If another program replaces or changes `table` during growth, conversion, a `load` or a `reset`,
   the command fails with 3 and leaves that file alone. It can't see a change in the instant before
-  its own rename, so restore or copy a table under the writers' lock, as in
-  `flock DIR mv backup DIR/table`.
+  its own rename.
 
 ### Kills and damage
 
 - A kill includes a power cut. The disk has to keep what it has synced, and not harm one page while
   it writes another. A page that's whole but out of date isn't noticed. So if the disk drops a
-  write, or `cp` copies a table while it's being changed, an old shelf can come back or a record go
-  missing, and `check` passes.
+  write, an old shelf can come back or a record go missing, and `check` passes.
 - A change whose command was killed or failed may have been made. The next `put`, `delete`, `load`,
   `reset` or `grow` settles that for good, even if it changes nothing itself. Until then, a power
   cut can still undo the change. And if it got as far as the spare, damage to its page completes it,
@@ -109,8 +105,7 @@ None.
 - A reset is refused for any damage that `list` would report, even if its plan is only `end`.
 - A reset prints its work list once the new table is on the disk, and keeps its turn until all of
   the list has been handed to standard output. If it can't be, even because the reader closed its
-  pipe, the exit code is 101. A file behind standard output isn't synced, and a pipe's reader may
-  never read what it was sent.
+  pipe, the exit code is 101. A file behind standard output isn't synced.
 - A preview reads as `list` does. It doesn't wait for a `load` or a `reset` that's under way, and it
   can't foresee a failure to write, such as a full disk.
 
